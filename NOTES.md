@@ -1,0 +1,14 @@
+# Notes
+
+## Open questions about the spec
+- **How close to parallel is too close?** The spec gives no angle. It's an option, 1 degree by default. Rays also count as parallel if the error limit alone could explain the angle between them.
+- **What if two different sets of views are equally large?** The set with less error is kept, and the answer says that it was a tie. Refusing to answer would be the other choice.
+- **Which lens values?** OpenCV's usual ones: two focal lengths, the center, and k1, k2, p1, p2 and k3. There's no fisheye model.
+
+## Rules that must always hold
+1. A point that I'm given is in front of every camera that supports it, and within my error limit in each.
+2. Each of my sightings is listed once, as used or as rejected.
+3. Rays that are too close to parallel give me only a direction, and never a depth.
+4. A point has as many different cameras behind it as I asked for. No camera counts twice.
+5. Mismatched sightings don't move my point: the largest agreeing set of views is kept, and the point fits them as well as the limit allows.
+6. If a marker is on a ray and in another camera's picture, it's on the line that I'm told to search.

@@ -1,0 +1,3 @@
+// Recovers 3D points from where they appear in several known camera views.
+
+pub module
