@@ -2,7 +2,11 @@
 
 pub module
 
+import ./src/camera
 import ./src/lens
 
+pub type Vector = camera.Vector
 pub type Pixel = lens.Pixel
 pub type Lens = lens.Lens
+pub type Camera = camera.Camera
+pub type CameraError = camera.CameraError

@@ -1,0 +1,40 @@
+// Cameras and markers for the other tests.
+
+import math { tau }
+import random { Rng }
+import vectors { vec2, vec3 }
+import ./camera { Camera, Vector }
+import ./lens { Lens, Pixel }
+
+pub const pinhole = Lens.pinhole(1921, 1081, 1000.0)
+pub const barrel = Lens { ..pinhole, fy: 990.0, k1: -0.25, k2: 0.08, p1: 0.001, p2: -0.002 }
+pub const origin: Vector = vec3(0.0, 0.0, 0.0)
+
+// Returns an upright camera, in a world where z is up.
+pub fn aimed(position: Vector, target: Vector, lens: Lens = pinhole) -> Camera {
+  Camera.looking_at(position, target, vec3(0.0, 0.0, 1.0), lens) catch e { panic("{e}") }
+}
+
+// Returns a point in the cube that reaches `size` from the origin along each axis.
+pub fn any_point(edit rng: Rng, size: F64) -> Vector {
+  (vec3(rng.float(), rng.float(), rng.float()) * 2.0 - 1.0) * size
+}
+
+// Returns cameras that are spread around the origin, 4 to 8 away, and roughly face it.
+pub fn any_ring(edit rng: Rng, count: Size) -> List<Camera> {
+  List.filled_by(count, i => {
+    angle = tau * (F64(i) + rng.float() / 2.0) / F64(count + 1)
+    position = vec3(angle.cos(), angle.sin(), rng.float() - 0.3) * (4.0 + rng.float() * 4.0)
+    aimed(position, any_point(edit rng, 0.5), if rng.chance(0.5) { barrel } else { pinhole })
+  })
+}
+
+// Returns an offset of `length` pixels, in any direction.
+pub fn any_offset(edit rng: Rng, length: F64) -> Pixel {
+  angle = rng.float() * tau
+  vec2(angle.cos(), angle.sin()) * length
+}
+
+pub fn pixel_of(camera: Camera, point: Vector) -> Pixel {
+  camera.project(point) else panic("the point is in view")
+}
