@@ -3,6 +3,7 @@
 import math { tau }
 import random { Rng }
 import vectors { vec2, vec3 }
+import ./spot { Sighting, View }
 import ./camera { Camera, Vector }
 import ./lens { Lens, Pixel }
 
@@ -37,4 +38,21 @@ pub fn any_offset(edit rng: Rng, length: F64) -> Pixel {
 
 pub fn pixel_of(camera: Camera, point: Vector) -> Pixel {
   camera.project(point) else panic("the point is in view")
+}
+
+// Returns each camera's sighting of a point, moved by up to `noise` pixels.
+pub fn sightings_of(edit rng: Rng, cameras: [Camera], point: Vector, noise: F64) -> List<Sighting> {
+  List.filled_by(cameras.size, i => {
+    offset = any_offset(edit rng, noise * rng.float().sqrt())
+    Sighting { camera: i, pixel: pixel_of(cameras[i], point) + offset }
+  })
+}
+
+pub fn views_of(cameras: [Camera], sightings: [Sighting]) -> List<View> {
+  var views = List<View>()
+  for index, sighting in sightings {
+    views.push(View.of(index, sighting, cameras[sighting.camera]) else panic("it has a ray"))
+  }
+
+  views
 }

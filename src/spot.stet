@@ -1,0 +1,84 @@
+// The two things that the solver works with: sightings as rays, and places where they may meet.
+
+import ./camera { Camera, Vector }
+import ./lens { Pixel }
+
+// Where a marker appears in one picture. `camera` is an index into the list of cameras.
+pub data Sighting { camera: Int, pixel: Pixel }
+
+// A sighting with its camera, and the unit direction of its ray. `index` is its place in the
+// caller's list.
+pub data View { index: Int, sighting: Sighting, camera: read Camera, direction: Vector }
+
+// Returns none if the sighting has no ray.
+pub fn View.of(index: Int, sighting: Sighting, camera: Camera) -> View? {
+  View { index, sighting, camera, direction: (try camera.ray(sighting.pixel)).direction }
+}
+
+// Returns how many pixels the sighting is from where the spot appears, or infinity if it doesn't.
+pub fn View.error(self, spot: Spot) -> F64 {
+  pixel = @camera.project_direction(spot.seen_from(@camera.position)) else return F64.infinity()
+  (pixel - @sighting.pixel).length()
+}
+
+// The place `anchor + direction / nearness`. Unlike a plain position, this stays well behaved as
+// rays become parallel, and a nearness of 0 is a place that's infinitely far away. The nearness is
+// never negative, and the direction has a length of 1.
+pub data Spot { anchor: Vector, direction: Vector, nearness: F64 }
+
+// Returns the direction from `position` to the spot, with no particular length.
+pub fn Spot.seen_from(self, position: Vector) -> Vector {
+  @direction + (@anchor - position) * @nearness
+}
+
+// Returns none if the spot is infinitely far away.
+pub fn Spot.position(self) -> Vector? {
+  position = @anchor + @direction / @nearness
+  if position.is_finite() { position } else { none }
+}
+
+// Returns a rough place for the views to meet, on one of their rays. There has to be a view.
+pub fn first_guess(views: [View]) -> Spot {
+  // The closer a camera is to the marker, the less its ray can miss by.
+  rough = crossing(views[0], views)
+  nearest = views.min_by(view => rough.seen_from(view.camera.position).length_squared())
+    else panic("there's a view")
+
+  // Rays that are almost parallel can cross anywhere, even behind their cameras.
+  (crossed, ahead) = (crossing(nearest, views), ahead_of_all(nearest, views))
+  if squared_error(views, crossed) < squared_error(views, ahead) { crossed } else { ahead }
+}
+
+pub fn squared_error(views: [View], spot: Spot) -> F64 {
+  var total = 0.0
+  for view in views { total += view.error(spot).powi(2) }
+  total
+}
+
+// Returns the spot on the ray of `along` that's most nearly on all of the others.
+fn crossing(along: View, views: [View]) -> Spot {
+  var pull = 0.0, weight = 0.0
+  for view in views {
+    baseline = view.direction.cross(along.camera.position - view.camera.position)
+    pull -= baseline.dot(view.direction.cross(along.direction))
+    weight += baseline.length_squared()
+  }
+
+  nearness = if pull > 0.0 and weight > 0.0 { pull / weight } else { 0.0 }
+  Spot { anchor: along.camera.position, direction: along.direction, nearness }
+}
+
+// Returns the middle of the part of the ray of `along` that's ahead of every camera. That's
+// infinitely far away, unless a camera looks back toward this one.
+fn ahead_of_all(along: View, views: [View]) -> Spot {
+  var near = 0.0, far = F64.infinity()
+  for view in views {
+    alignment = view.direction.dot(along.direction)
+    level = view.direction.dot(view.camera.position - along.camera.position) / alignment
+    if alignment > 0.0 { near = max(near, level) }
+    if alignment < 0.0 { far = min(far, level) }
+  }
+
+  nearness = if near < far { 2.0 / (near + far) } else { 0.0 }
+  Spot { anchor: along.camera.position, direction: along.direction, nearness }
+}
