@@ -1,11 +1,14 @@
 import random
 import vectors { vec2 }
-import ./scenes { aimed, any_point, any_ring, origin, sightings_of, views_of }
+import ./camera { Camera }
+import ./scenes { aimed, any_offset, any_point, any_ring, origin, pixel_of, sightings_of, views_of }
 import ./spot { Sighting, first_guess }
 
 type Count = Int where 2 <= it <= 8
 
-fn fitted(views: [View]) -> Spot { refine(views, first_guess(views)) else panic("they meet") }
+fn fitted(views: [View], limit: F64 = 100.0) -> Spot {
+  (fit(views, first_guess(views), limit) else panic("they agree")).spot
+}
 
 fn position_of(spot: Spot) -> Vector { spot.position() else panic("it has a depth") }
 
@@ -56,5 +59,42 @@ test "cameras that face each other find a spot that both can see" (seed: u32) {
 test "cameras that are back to back have nowhere to meet" {
   cameras = [-1.0, 1.0].map(x => aimed(vec3(x, 0.0, 0.0), vec3(2.0 * x, 0.0, 0.0)))
   views = views_of(cameras, [0, 1].map(camera => Sighting { camera, pixel: vec2(960.0, 540.0) }))
-  expect refine(views, first_guess(views)) is none
+  expect fit(views, first_guess(views), 100.0) is none
+}
+
+// Three cameras in a row. Only the last sees the marker lower, by `drop` pixels.
+fn row_with_drop(drop: F64) -> (List<Camera>, List<Sighting>) {
+  cameras = [-1.0, 1.0, 0.0].map(x => aimed(vec3(x, -5.0, 0.0), vec3(x, 0.0, 0.0)))
+  pixels = [vec2(1160.0, 540.0), vec2(760.0, 540.0), vec2(960.0, 540.0 + drop)]
+  (cameras, List.filled_by(3, i => Sighting { camera: i, pixel: pixels[i] }))
+}
+
+test "a compromise keeps a view that least squares would leave over the limit" {
+  (cameras, sightings) = row_with_drop(3.6)
+  views = views_of(cameras, sightings)
+  expect views[2].error(fitted(views)).is_near(2.4, 1e-6)
+
+  found = fitted(views, 2.0)
+  expect 1.9999 < views[2].error(found) <= 2.0
+  expect views[0].error(found).is_near(1.6, 1e-4)
+}
+
+test "views disagree just when no compromise is within the limit" {
+  drop = each(3.999, 4.001, 50.0)
+  (cameras, sightings) = row_with_drop(drop)
+  views = views_of(cameras, sightings)
+  expect (fit(views, first_guess(views), 2.0) is none) == (drop > 4.0)
+}
+
+test "views agree even if each is almost at the limit" (seed: u32, count: Count) {
+  var rng = random.new(seed)
+  (cameras, point) = (any_ring(edit rng, count), any_point(edit rng, 1.0))
+  sightings = List.filled_by(count, i => {
+    Sighting { camera: i, pixel: pixel_of(cameras[i], point) + any_offset(edit rng, 1.9999) }
+  })
+
+  views = views_of(cameras, sightings)
+  found = fitted(views, 2.0)
+  expect views.all(view => view.error(found) <= 2.0)
+  expect squared_error(views, found) <= squared_error(views, spot_at(point))
 }
