@@ -1,0 +1,94 @@
+// Sorts a marker's sightings into used and rejected. It measures each one against the answer that
+// the caller gets, and takes nothing on trust from the search.
+
+import ./lens { Pixel }
+import ./spot { Sighting }
+
+// `sighting` is an index into the caller's list, and `error` is in pixels.
+pub data Used { sighting: Int, error: F64 }
+pub data Rejected { sighting: Int, reason: Reason }
+
+pub type Reason =
+  // The pixel isn't finite, or the lens sends nothing there.
+  | no_ray
+  // Too few views agreed on anything.
+  | no_agreement
+  // The marker is behind this camera, or too far to its side.
+  | out_of_view
+  // The sighting is this many pixels from the marker, which is over the limit.
+  | too_far(F64)
+  // It's within the limit, but the same camera has a sighting that's at least as close.
+  | outdone
+
+pub data Verdicts { used: List<Used>, rejected: List<Rejected> }
+
+// Where the answer says that a sighting should be, or why it can't be compared with the answer.
+pub type Expected = at(Pixel) | nowhere(Reason)
+
+pub spec fn lists_each_once(used: [Used], rejected: [Rejected], count: Int) -> Bool {
+  used.size + rejected.size == count and every i in 0..count {
+    used.count(entry => entry.sighting == i) + rejected.count(entry => entry.sighting == i) == 1
+  }
+}
+
+pub spec fn has_distinct_cameras(used: [Used], sightings: [Sighting]) -> Bool {
+  every i, a in used {
+    0 <= a.sighting < sightings.size and every b in used[..i] {
+      0 <= b.sighting < sightings.size
+        and sightings[a.sighting].camera != sightings[b.sighting].camera
+    }
+  }
+}
+
+// Uses each camera's closest sighting if it's within the limit, and rejects the rest.
+pub fn judge(sightings: [Sighting], expected: [Expected], limit: F64) -> Verdicts {
+  require expected.size == sightings.size
+
+  claim lists_each_once(result.used, result.rejected, sightings.size)
+  claim has_distinct_cameras(result.used, sightings)
+  claim every entry in result.used {
+    0 <= entry.sighting < sightings.size
+      and expected[entry.sighting] is :at(pixel)
+      and entry.error == (pixel - sightings[entry.sighting].pixel).length()
+      and entry.error <= limit
+  }
+
+  closest = closest_by_camera(sightings, expected)
+  var used = List<Used>(), rejected = List<Rejected>()
+  for i, sighting in sightings {
+    invariant lists_each_once(used, rejected, i)
+    invariant every entry in used { entry.sighting < i }
+    invariant every entry in rejected { entry.sighting < i }
+
+    match expected[i] {
+      :nowhere(reason) => rejected.push(Rejected { sighting: i, reason })
+      :at(pixel) => {
+        error = (pixel - sighting.pixel).length()
+        if not error <= limit {
+          rejected.push(Rejected { sighting: i, reason: :too_far(error) })
+        } else if closest.get(sighting.camera)?.sighting == i {
+          used.push(Used { sighting: i, error })
+        } else {
+          rejected.push(Rejected { sighting: i, reason: :outdone })
+        }
+      }
+    }
+  }
+
+  Verdicts { used, rejected }
+}
+
+fn closest_by_camera(sightings: [Sighting], expected: [Expected]) -> Map<Int, Used> {
+  require expected.size == sightings.size
+
+  var closest = Map<Int, Used>()
+  for i, sighting in sightings {
+    :at(pixel) = expected[i] else continue
+    error = (pixel - sighting.pixel).length()
+    if error < (closest.get(sighting.camera)?.error else F64.infinity()) {
+      closest[sighting.camera] = Used { sighting: i, error }
+    }
+  }
+
+  closest
+}
