@@ -3,10 +3,225 @@
 pub module
 
 import ./src/camera
+import ./src/consensus
+import ./src/depth { Beam, fix_depth }
 import ./src/lens
+import ./src/spot { Spot, View }
+import ./src/verdicts { Expected, Verdicts, has_distinct_cameras, judge, lists_each_once }
 
 pub type Vector = camera.Vector
 pub type Pixel = lens.Pixel
+pub type Ray = camera.Ray
 pub type Lens = lens.Lens
 pub type Camera = camera.Camera
 pub type CameraError = camera.CameraError
+pub type Sighting = spot.Sighting
+pub type Used = verdicts.Used
+pub type Rejected = verdicts.Rejected
+pub type Reason = verdicts.Reason
+
+// The search stays this fraction inside the error limit, so that rounding its spot to a position in
+// the world doesn't push a view over.
+const rounding_room = 1e-5
+
+pub data Options {
+  // How many pixels a sighting that's used may be from where the answer appears. Over 0.
+  max_error: F64 = 2.0,
+  // Rays that cross at less than this give only a direction. From 0 to 90.
+  min_angle_degrees: F64 = 1.0,
+  // How many cameras have to agree. At least 2.
+  min_views: Int = 2,
+}
+
+pub type Estimate =
+  | position(Vector)
+  // The views agree, but can't tell how far along this ray the marker is. The ray starts at the
+  // lowest-numbered camera that's used.
+  | direction(Ray)
+  // Too few views agree.
+  | unknown
+
+// `used` and `rejected` are each in the order of the caller's sightings.
+pub data Location { estimate: Estimate, used: List<Used>, rejected: List<Rejected> }
+
+pub type LocateError =
+  | bad_max_error
+  | bad_min_angle
+  | bad_min_views
+  // The sighting at this index names a camera that isn't in the list.
+  | no_such_camera(Int)
+
+pub LocateError is Shown {
+  fn text(self) -> Text {
+    match self {
+      :bad_max_error => "max_error has to be finite and over 0"
+      :bad_min_angle => "min_angle_degrees has to be from 0 to 90"
+      :bad_min_views => "min_views has to be at least 2"
+      :no_such_camera(index) => "sighting {index} names a camera that isn't in the list"
+    }
+  }
+}
+
+// Finds one marker from its sightings. A camera may have several, as candidates, and at most one of
+// them is used. A bad sighting is rejected, and only a bad option or camera index fails the call.
+pub fn locate(cameras: [Camera], sightings: [Sighting], options: Options = Options {}) -> Location
+    fails LocateError {
+  claim succeeds
+    == (0.0 < options.max_error < F64.infinity()
+      and 0.0 <= options.min_angle_degrees <= 90.0
+      and options.min_views >= 2
+      and every sighting in sightings { 0 <= sighting.camera < cameras.size })
+
+  claim if succeeds {
+    lists_each_once(result.used, result.rejected, sightings.size)
+  }
+
+  claim if succeeds { has_distinct_cameras(result.used, sightings) }
+  claim if succeeds {
+    if result.estimate is :unknown {
+      result.used.is_empty()
+    } else {
+      result.used.size >= options.min_views
+    }
+  }
+
+  claim if succeeds and result.estimate is :position(point) {
+    every entry in result.used {
+      supports(cameras, sightings[entry.sighting], point, entry.error)
+        and entry.error <= options.max_error
+    }
+  }
+
+  claim if succeeds and result.estimate is :position(_) {
+    has_wide_pair(cameras, sightings, result.used, options)
+  }
+
+  check_input(cameras, sightings, options)
+  beams = sightings.map(each => Beam.of(cameras[each.camera], each.pixel, options.max_error))
+  views = sorted_views(cameras, sightings, beams)
+  limit = options.max_error * (1.0 - rounding_room)
+  if consensus.from_pairs(views, limit) is some(best) {
+    if as_position(cameras, sightings, beams, best.spot, options) is some(found) { return found }
+    if as_direction(cameras, sightings, beams, best.spot, options) is some(found) { return found }
+  }
+
+  expected = beams.map(beam => Expected.nowhere(if beam is none { :no_ray } else { :no_agreement }))
+  Verdicts { used, rejected } = judge(sightings, expected, options.max_error)
+  Location { estimate: :unknown, used, rejected }
+}
+
+// The point is in front of the sighting's camera, and appears `error` pixels from the sighting.
+spec fn supports(cameras: [Camera], sighting: Sighting, point: Vector, error: F64) -> Bool {
+  cameras.get(sighting.camera) is some(camera)
+    and (point - camera.position).dot(camera.forward) > 0.0
+    and camera.project(point) is some(pixel)
+    and error == (pixel - sighting.pixel).length()
+}
+
+// Two of the used sightings' rays are at least the least angle from parallel.
+spec fn has_wide_pair(
+  cameras: [Camera],
+  sightings: [Sighting],
+  used: [Used],
+  options: Options,
+) -> Bool {
+  any a in used {
+    any b in used {
+      direction_of(cameras, sightings, a.sighting) is some(first)
+        and direction_of(cameras, sightings, b.sighting) is some(second)
+        and first.cross(second).length() >= options.min_angle_degrees.to_radians().sin()
+    }
+  }
+}
+
+spec fn direction_of(cameras: [Camera], sightings: [Sighting], index: Int) -> Vector? {
+  sighting = try sightings.get(index)
+  (try (try cameras.get(sighting.camera)).ray(sighting.pixel)).direction
+}
+
+fn check_input(cameras: [Camera], sightings: [Sighting], options: Options) fails LocateError {
+  if not 0.0 < options.max_error < F64.infinity() { fail :bad_max_error }
+  if not 0.0 <= options.min_angle_degrees <= 90.0 { fail :bad_min_angle }
+  if options.min_views < 2 { fail :bad_min_views }
+  if sightings.find_where(each => not 0 <= each.camera < cameras.size) is some(index) {
+    fail :no_such_camera(index)
+  }
+}
+
+// The search needs each camera's views together. Sorting them fully also keeps the answer from
+// depending on the caller's order.
+fn sorted_views(cameras: [Camera], sightings: [Sighting], beams: [Beam?]) -> List<View> {
+  var views = List<View>()
+  for index, sighting in sightings {
+    beam = beams[index] else continue
+    views.push(View {
+      index,
+      sighting,
+      camera: cameras[sighting.camera],
+      direction: beam.direction,
+    })
+  }
+
+  views.sort_by(view => (view.sighting.camera, view.sighting.pixel.x, view.sighting.pixel.y))
+  views
+}
+
+// Returns none unless enough views support the spot's position, and two of them give it a depth.
+fn as_position(
+  cameras: [Camera],
+  sightings: [Sighting],
+  beams: [Beam?],
+  spot: Spot,
+  options: Options,
+) -> Location? {
+  proved require every i, each in beams {
+    if each is some(beam) {
+      identical(direction_of(cameras, sightings, i), some(beam.direction))
+    }
+  }
+
+  claim if result is some(found) { has_wide_pair(cameras, sightings, found.used, options) }
+
+  point = try spot.position()
+  expected = List.filled_by(sightings.size, i => {
+    expect_at(cameras[sightings[i].camera].project(point), beams[i])
+  })
+
+  Verdicts { used, rejected } = judge(sightings, expected, options.max_error)
+  if used.size < options.min_views or not has_depth(used, beams, options) { return none }
+  Location { estimate: :position(point), used, rejected }
+}
+
+// Returns none unless enough views support the spot.
+fn as_direction(
+  cameras: [Camera],
+  sightings: [Sighting],
+  beams: [Beam?],
+  spot: Spot,
+  options: Options,
+) -> Location? {
+  expected = List.filled_by(sightings.size, i => {
+    camera = cameras[sightings[i].camera]
+    expect_at(camera.project_direction(spot.seen_from(camera.position)), beams[i])
+  })
+
+  Verdicts { used, rejected } = judge(sightings, expected, options.max_error)
+  if used.size < options.min_views { return none }
+  origin = cameras[try used.map(entry => sightings[entry.sighting].camera).min()].position
+  ray = Ray { origin, direction: try spot.seen_from(origin).normalize() }
+  Location { estimate: :direction(ray), used, rejected }
+}
+
+fn expect_at(pixel: Pixel?, beam: Beam?) -> Expected {
+  if beam is none { return :nowhere(:no_ray) }
+  :at(pixel else return :nowhere(:out_of_view))
+}
+
+fn has_depth(used: [Used], beams: [Beam?], options: Options) -> Bool {
+  min_sine = options.min_angle_degrees.to_radians().sin()
+  used.any(a => used.any(b => {
+    beams[a.sighting] is some(first)
+      and beams[b.sighting] is some(second)
+      and fix_depth(first, second, min_sine)
+  }))
+}

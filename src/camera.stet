@@ -2,11 +2,15 @@
 
 import vectors { Vec3, vec2, vec3 }
 import extra/space { Mat3, Quat }
-import extra/space/shapes { Ray }
 import ./lens { Lens, Optics, Pixel, Slope }
 
 // A position or a direction in the world, in any unit of length. The axes are right-handed.
 pub type Vector = Vec3<F64>
+
+// A sight line. In a ray from this package, `direction` has a length of 1.
+pub data Ray { origin: Vector, direction: Vector }
+
+pub fn Ray.at(self, distance: F64) -> Vector { @origin + @direction * distance }
 
 // `right`, `down` and `forward` are the camera's x, y and z axes, as unit vectors in the world.
 pub type Camera {
@@ -88,11 +92,12 @@ internal fn Camera.to_local(self, direction: Vector) -> Vector {
   vec3(direction.dot(@right), direction.dot(@down), direction.dot(@forward))
 }
 
-// Returns the sight line through a pixel, whose direction has a length of 1. Returns none if the
-// pixel isn't finite, or the lens sends nothing there.
+// Returns the sight line through a pixel. Returns none if the pixel isn't finite, or the lens sends
+// nothing there.
 pub fn Camera.ray(self, pixel: Pixel) -> Ray? {
   slope = try @optics.slope(pixel)
-  Ray.new(@position, try (@right * slope.x + @down * slope.y + @forward).normalize())
+  direction = try (@right * slope.x + @down * slope.y + @forward).normalize()
+  Ray { origin: @position, direction }
 }
 
 // A pixel, with the gradients of its x and y with respect to the direction that it was seen in.

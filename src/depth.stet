@@ -8,6 +8,10 @@ pub data Beam { origin: Vector, direction: Vector, blur: F64 }
 
 // Returns none if the pixel has no ray.
 pub fn Beam.of(camera: Camera, pixel: Pixel, limit: F64) -> Beam? {
+  claim if result is some(beam) {
+    camera.ray(pixel) is some(ray) and identical(beam.direction, ray.direction)
+  }
+
   direction = (try camera.ray(pixel)).direction
   seen = try camera.project_with_gradients(direction)
 

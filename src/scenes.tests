@@ -51,7 +51,8 @@ pub fn sightings_of(edit rng: Rng, cameras: [Camera], point: Vector, noise: F64)
 pub fn views_of(cameras: [Camera], sightings: [Sighting]) -> List<View> {
   var views = List<View>()
   for index, sighting in sightings {
-    views.push(View.of(index, sighting, cameras[sighting.camera]) else panic("it has a ray"))
+    ray = cameras[sighting.camera].ray(sighting.pixel) else panic("it has a ray")
+    views.push(View { index, sighting, camera: cameras[sighting.camera], direction: ray.direction })
   }
 
   views

@@ -10,11 +10,6 @@ pub data Sighting { camera: Int, pixel: Pixel }
 // caller's list.
 pub data View { index: Int, sighting: Sighting, camera: read Camera, direction: Vector }
 
-// Returns none if the sighting has no ray.
-pub fn View.of(index: Int, sighting: Sighting, camera: Camera) -> View? {
-  View { index, sighting, camera, direction: (try camera.ray(sighting.pixel)).direction }
-}
-
 // Returns how many pixels the sighting is from where the spot appears, or infinity if it doesn't.
 pub fn View.error(self, spot: Spot) -> F64 {
   pixel = @camera.project_direction(spot.seen_from(@camera.position)) else return F64.infinity()

@@ -1,0 +1,140 @@
+import random
+import vectors { vec2, vec3 }
+import ./src/scenes {
+  aimed, any_offset, any_point, any_ring, barrel, origin, pixel_of, sightings_of,
+}
+
+fn position_of(found: Location) -> Vector {
+  :position(point) = found.estimate else panic("there's no position")
+  point
+}
+
+fn used_of(found: Location) -> List<Int> { found.used.map(entry => entry.sighting) }
+
+fn seen_by(cameras: [Camera], point: Vector) -> List<Sighting> {
+  List.filled_by(cameras.size, i => Sighting { camera: i, pixel: pixel_of(cameras[i], point) })
+}
+
+// Four cameras on the walls of a room, which face its middle.
+fn room() -> List<Camera> {
+  [(5.0, 0.0), (0.0, 5.0), (-5.0, 0.0), (0.0, -5.0)].map(
+    ((x, y)) => aimed(vec3(x, y, 2.0), origin, barrel)
+  )
+}
+
+test "a noisy marker is found, and its mismatches are rejected" (seed: u32) {
+  var rng = random.new(seed)
+  (cameras, point) = (any_ring(edit rng, 8), any_point(edit rng, 1.0))
+  var sightings = sightings_of(edit rng, cameras, point, 0.5)
+  for i in [0, 5] { sightings[i].pixel += any_offset(edit rng, 40.0) }
+  found = locate(cameras, sightings)
+  expect (position_of(found) - point).length() < 0.02
+  expect used_of(found) == [1, 2, 3, 4, 6, 7]
+  expect found.rejected.all(entry => entry.reason is :too_far(error) and 37.0 < error < 43.0)
+}
+
+test "each kind of bad sighting is rejected with its reason" {
+  cameras = room() + [aimed(vec3(5.0, 0.0, 0.0), vec3(9.0, 0.0, 0.0))]
+  good = seen_by(cameras[..4], origin)
+  found = locate(
+    cameras,
+    good + [
+      Sighting { camera: 0, pixel: vec2(F64.nan(), 0.0) },
+      Sighting { camera: 4, pixel: vec2(960.0, 540.0) },  // This ray points straight away.
+      Sighting { camera: 1, pixel: good[1].pixel + vec2(1.0, 0.0) },
+    ],
+  )
+
+  expect position_of(found).length() < 1e-9
+  expect used_of(found) == [0, 1, 2, 3]
+  expect found.rejected.map(entry => entry.reason) == [:no_ray, :out_of_view, :outdone]
+}
+
+test "too few views give nothing" {
+  count = each(0..=4)
+  found = locate(room(), seen_by(room(), origin)[..count], Options { min_views: 3 })
+  expect (found.estimate is :unknown) == (count < 3)
+  expect found.rejected.count(entry => entry.reason is :no_agreement)
+    == if count < 3 { count } else { 0 }
+}
+
+test "a bad option or camera index fails the call" {
+  error = each(0.0, -1.0, F64.nan(), F64.infinity())
+  expect locate([], [], Options { max_error: error }) fails :bad_max_error
+  expect locate([], [], Options { min_angle_degrees: each(-1.0, 91.0) }) fails :bad_min_angle
+  expect locate([], [], Options { min_views: 1 }) fails :bad_min_views
+  stray = Sighting { camera: each(-1, 4), pixel: vec2(0.0, 0.0) }
+  expect locate(room(), seen_by(room(), origin) + [stray]) fails :no_such_camera(4)
+}
+
+// Two cameras that are 1 apart and look along y.
+fn stereo() -> List<Camera> {
+  [0.0, 1.0].map(x => aimed(vec3(x, 0.0, 0.0), vec3(x, 1.0, 0.0)))
+}
+
+test "a marker has a depth only while its rays are a degree apart" {
+  // The rays to a marker 57.3 away are one degree apart.
+  (near, far) = (vec3(0.5, 57.0, 0.0), vec3(0.5, 58.0, 0.0))
+  expect (position_of(locate(stereo(), seen_by(stereo(), near))) - near).length() < 1e-9
+
+  found = locate(stereo(), seen_by(stereo(), far).reversed())
+  expect used_of(found) == [0, 1]
+  expect found.estimate is :direction(ray) and (ray.at(far.length()) - far).length() < 1e-9
+  expect found.estimate is :direction(ray) and ray.origin == origin
+
+  bolder = locate(stereo(), seen_by(stereo(), far), Options { min_angle_degrees: 0.5 })
+  expect (position_of(bolder) - far).length() < 1e-9
+}
+
+test "noise never gives a star a depth, whatever the least angle" (seed: u32) {
+  var rng = random.new(seed)
+  star = vec3(0.0, 1.0, 0.0) + any_point(edit rng, 0.3)
+  cameras = List.filled_by(4, _ => aimed(any_point(edit rng, 3.0), vec3(0.0, 1e3, 0.0), barrel))
+  limit = each(2.0, 20.0)
+  sightings = List.filled_by(4, i => {
+    Sighting {
+      camera: i,
+      pixel: pixel_of(cameras[i], star * 1e15) + any_offset(edit rng, limit * 0.99),
+    }
+  })
+
+  found = locate(cameras, sightings, Options { max_error: limit, min_angle_degrees: 0.0 })
+  expect found.estimate is :direction(ray)
+    and (ray.direction - star / star.length()).length() < limit * 0.003
+}
+
+test "cameras in line with the marker give only a direction" (seed: u32) {
+  var rng = random.new(seed)
+
+  // The second camera is opposite the first, ahead of it, behind it, or in the same place.
+  cameras = [-3.0, each(5.0, -1.0, -8.0, -3.0)].map(x => aimed(vec3(x, 0.0, 0.0), origin))
+  found = locate(cameras, sightings_of(edit rng, cameras, origin, each(0.0, 1.9)))
+  expect found.estimate is :direction(ray) and ray.at(3.0).length() < 0.012
+  expect used_of(found) == [0, 1]
+}
+
+test "the world's unit and origin don't matter" {
+  (unit, shift) = each((1e-9, 0.0), (1e9, 0.0), (1.0, 6e6))
+  place = vec3(shift, shift, 0.0)
+  cameras = room().map(camera => aimed(camera.position * unit + place, place, barrel))
+  point = vec3(0.3, -0.2, 0.5) * unit + place
+  expect (position_of(locate(cameras, seen_by(cameras, point))) - point).length() < 1e-8 * unit
+}
+
+test "the order of the sightings doesn't matter" (seed: u32) {
+  var rng = random.new(seed)
+  cameras = any_ring(edit rng, 6)
+  var sightings = sightings_of(edit rng, cameras, any_point(edit rng, 1.0), 3.0)
+  first = locate(cameras, sightings)
+  rng.shuffle(edit sightings)
+  expect locate(cameras, sightings).estimate == first.estimate
+}
+
+type CameraIndex = Int where 0 <= it <= 3
+
+test "any pixels at all get an answer" (pixels: [(CameraIndex, F64, F64)]) {
+  sightings = pixels.map(((camera, x, y)) => Sighting { camera, pixel: vec2(x, y) })
+  found = locate(room(), sightings)
+  listed = used_of(found) + found.rejected.map(entry => entry.sighting)
+  expect listed.sorted() == List.filled_by(sightings.size, i => i)
+}
