@@ -19,6 +19,7 @@ pub type Sighting = spot.Sighting
 pub type Used = verdicts.Used
 pub type Rejected = verdicts.Rejected
 pub type Reason = verdicts.Reason
+pub type Choice = consensus.Choice
 
 // The search stays this fraction inside the error limit, so that rounding its spot to a position in
 // the world doesn't push a view over.
@@ -31,6 +32,9 @@ pub data Options {
   min_angle_degrees: F64 = 1.0,
   // How many cameras have to agree. At least 2.
   min_views: Int = 2,
+  // How many sets of views may be tried to make sure that none is larger, after every pair has been
+  // tried. Without a limit, many sightings near the error limit could take hours. At least 0.
+  max_trials: Int = 20_000,
 }
 
 pub type Estimate =
@@ -42,12 +46,13 @@ pub type Estimate =
   | unknown
 
 // `used` and `rejected` are each in the order of the caller's sightings.
-pub data Location { estimate: Estimate, used: List<Used>, rejected: List<Rejected> }
+pub data Location { estimate: Estimate, used: List<Used>, rejected: List<Rejected>, choice: Choice }
 
 pub type LocateError =
   | bad_max_error
   | bad_min_angle
   | bad_min_views
+  | bad_max_trials
   // The sighting at this index names a camera that isn't in the list.
   | no_such_camera(Int)
 
@@ -57,6 +62,7 @@ pub LocateError is Shown {
       :bad_max_error => "max_error has to be finite and over 0"
       :bad_min_angle => "min_angle_degrees has to be from 0 to 90"
       :bad_min_views => "min_views has to be at least 2"
+      :bad_max_trials => "max_trials can't be negative"
       :no_such_camera(index) => "sighting {index} names a camera that isn't in the list"
     }
   }
@@ -70,6 +76,7 @@ pub fn locate(cameras: [Camera], sightings: [Sighting], options: Options = Optio
     == (0.0 < options.max_error < F64.infinity()
       and 0.0 <= options.min_angle_degrees <= 90.0
       and options.min_views >= 2
+      and options.max_trials >= 0
       and every sighting in sightings { 0 <= sighting.camera < cameras.size })
 
   claim if succeeds {
@@ -100,14 +107,11 @@ pub fn locate(cameras: [Camera], sightings: [Sighting], options: Options = Optio
   beams = sightings.map(each => Beam.of(cameras[each.camera], each.pixel, options.max_error))
   views = sorted_views(cameras, sightings, beams)
   limit = options.max_error * (1.0 - rounding_room)
-  if consensus.from_pairs(views, limit) is some(best) {
-    if as_position(cameras, sightings, beams, best.spot, options) is some(found) { return found }
-    if as_direction(cameras, sightings, beams, best.spot, options) is some(found) { return found }
-  }
-
-  expected = beams.map(beam => Expected.nowhere(if beam is none { :no_ray } else { :no_agreement }))
-  Verdicts { used, rejected } = judge(sightings, expected, options.max_error)
-  Location { estimate: :unknown, used, rejected }
+  first = consensus.from_pairs(views, limit) else return as_unknown(sightings, beams, :clear)
+  (best, choice) = consensus.largest(views, first, limit, options.min_views, options.max_trials)
+  as_position(cameras, sightings, beams, best.spot, choice, options)
+    else as_direction(cameras, sightings, beams, best.spot, choice, options)
+    else as_unknown(sightings, beams, choice)
 }
 
 // The point is in front of the sighting's camera, and appears `error` pixels from the sighting.
@@ -143,6 +147,7 @@ fn check_input(cameras: [Camera], sightings: [Sighting], options: Options) fails
   if not 0.0 < options.max_error < F64.infinity() { fail :bad_max_error }
   if not 0.0 <= options.min_angle_degrees <= 90.0 { fail :bad_min_angle }
   if options.min_views < 2 { fail :bad_min_views }
+  if options.max_trials < 0 { fail :bad_max_trials }
   if sightings.find_where(each => not 0 <= each.camera < cameras.size) is some(index) {
     fail :no_such_camera(index)
   }
@@ -172,6 +177,7 @@ fn as_position(
   sightings: [Sighting],
   beams: [Beam?],
   spot: Spot,
+  choice: Choice,
   options: Options,
 ) -> Location? {
   proved require every i, each in beams {
@@ -189,7 +195,7 @@ fn as_position(
 
   Verdicts { used, rejected } = judge(sightings, expected, options.max_error)
   if used.size < options.min_views or not has_depth(used, beams, options) { return none }
-  Location { estimate: :position(point), used, rejected }
+  Location { estimate: :position(point), used, rejected, choice }
 }
 
 // Returns none unless enough views support the spot.
@@ -198,6 +204,7 @@ fn as_direction(
   sightings: [Sighting],
   beams: [Beam?],
   spot: Spot,
+  choice: Choice,
   options: Options,
 ) -> Location? {
   expected = List.filled_by(sightings.size, i => {
@@ -209,7 +216,13 @@ fn as_direction(
   if used.size < options.min_views { return none }
   origin = cameras[try used.map(entry => sightings[entry.sighting].camera).min()].position
   ray = Ray { origin, direction: try spot.seen_from(origin).normalize() }
-  Location { estimate: :direction(ray), used, rejected }
+  Location { estimate: :direction(ray), used, rejected, choice }
+}
+
+fn as_unknown(sightings: [Sighting], beams: [Beam?], choice: Choice) -> Location {
+  expected = beams.map(beam => Expected.nowhere(if beam is none { :no_ray } else { :no_agreement }))
+  Verdicts { used, rejected } = judge(sightings, expected, 0.0)
+  Location { estimate: :unknown, used, rejected, choice }
 }
 
 fn expect_at(pixel: Pixel?, beam: Beam?) -> Expected {

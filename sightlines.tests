@@ -63,6 +63,7 @@ test "a bad option or camera index fails the call" {
   expect locate([], [], Options { max_error: error }) fails :bad_max_error
   expect locate([], [], Options { min_angle_degrees: each(-1.0, 91.0) }) fails :bad_min_angle
   expect locate([], [], Options { min_views: 1 }) fails :bad_min_views
+  expect locate([], [], Options { max_trials: -1 }) fails :bad_max_trials
   stray = Sighting { camera: each(-1, 4), pixel: vec2(0.0, 0.0) }
   expect locate(room(), seen_by(room(), origin) + [stray]) fails :no_such_camera(4)
 }
@@ -101,6 +102,7 @@ test "noise never gives a star a depth, whatever the least angle" (seed: u32) {
   found = locate(cameras, sightings, Options { max_error: limit, min_angle_degrees: 0.0 })
   expect found.estimate is :direction(ray)
     and (ray.direction - star / star.length()).length() < limit * 0.003
+  expect found.used.size == 4
 }
 
 test "cameras in line with the marker give only a direction" (seed: u32) {
@@ -137,4 +139,38 @@ test "any pixels at all get an answer" (pixels: [(CameraIndex, F64, F64)]) {
   found = locate(room(), sightings)
   listed = used_of(found) + found.rejected.map(entry => entry.sighting)
   expect listed.sorted() == List.filled_by(sightings.size, i => i)
+}
+
+test "every good view is kept, even when each is almost at the limit" (seed: u32) {
+  var rng = random.new(seed)
+  (cameras, point) = (any_ring(edit rng, 8), any_point(edit rng, 1.0))
+  var sightings = seen_by(cameras, point)
+  for i, edit sighting in sightings {
+    sighting.pixel += any_offset(edit rng, if i < 2 { 50.0 } else { 1.999 })
+  }
+
+  found = locate(cameras, sightings)
+  expect used_of(found) == [2, 3, 4, 5, 6, 7]
+  expect found.choice == :clear
+}
+
+test "a tie is reported, and goes to the set with less error" {
+  // The second camera has two candidates, at different depths on the first one's ray.
+  (near, far) = (vec3(0.0, 4.0, 0.0), vec3(0.0, 9.0, 0.0))
+  decoy = Sighting {
+    camera: 1,
+    pixel: pixel_of(stereo()[1], each(near, far * 2.0)) + vec2(0.0, 1.0),
+  }
+
+  found = locate(stereo(), seen_by(stereo(), far) + [decoy])
+  expect (position_of(found) - far).length() < 1e-9
+  expect found.choice == :tied
+}
+
+test "a search that runs out of trials says so, and keeps what the pairs found" {
+  var sightings = seen_by(room(), origin)
+  sightings[2].pixel += vec2(30.0, 30.0)
+  found = locate(room(), sightings, Options { max_trials: each(0, 1) })
+  expect used_of(found) == [0, 1, 3]
+  expect found.choice == :unfinished
 }

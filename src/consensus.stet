@@ -1,11 +1,14 @@
 // Finds the largest set of views that agree on one spot, with at most one view from each camera.
-// Throughout this module, the views of one camera have to be next to each other in their list.
+//
+// `from_pairs` finds a large set quickly. But a pair's spot is only as good as its two rays, so it
+// can miss views that are near the limit. `largest` then looks for any set that's as large or
+// larger.
 
 import ./fit { Fit, fit }
 import ./spot { Spot, View, first_guess }
 
 // Tries the place where each pair of rays meets, and keeps the one that the most views support.
-// Returns none if no two views agree.
+// Returns none if no two views agree. Each camera's views have to be next to each other.
 pub fn from_pairs(views: [View], limit: F64) -> Fit? {
   var best: Fit? = none, is_in_best = List.filled(views.size, false)
   for i, a in views {
@@ -15,8 +18,8 @@ pub fn from_pairs(views: [View], limit: F64) -> Fit? {
       if a.sighting.camera == views[j].sighting.camera { continue }
       pair = fit_afresh([a, views[j]], limit) else continue
       grown = grow(views, pair.spot, best?.views.size else 0, limit) else continue
-      members = Set.of(grown.views.map(view => view.index))
-      is_in_best = views.map(view => members.has(view.index))
+      indexes = members(grown)
+      is_in_best = views.map(view => indexes.has(view.index))
       best = grown
     }
   }
@@ -35,9 +38,9 @@ fn grow(views: [View], start: Spot, size_to_beat: Size, limit: F64) -> Fit? {
   var best: Fit? = none
   for _ in 0..views.size {
     spot = best?.spot else start
-    members = supporters(views, spot, limit)
-    if members.size <= (best?.views.size else size_to_beat) { break }
-    best = fit(members, spot, limit) else break
+    support = supporters(views, spot, limit)
+    if support.size <= (best?.views.size else size_to_beat) { break }
+    best = fit(support, spot, limit) else break
   }
 
   best
@@ -45,16 +48,91 @@ fn grow(views: [View], start: Spot, size_to_beat: Size, limit: F64) -> Fit? {
 
 // Returns each camera's closest view, if that's within the limit.
 fn supporters(views: [View], spot: Spot, limit: F64) -> List<View> {
-  var members = List<View>()
+  var support = List<View>()
   for view in views {
     error = view.error(spot)
     if not error <= limit { continue }
-    if members.last() is some(last) and last.sighting.camera == view.sighting.camera {
-      if error < last.error(spot) { members[members.size - 1] = view }
+    if support.last() is some(last) and last.sighting.camera == view.sighting.camera {
+      if error < last.error(spot) { support[support.size - 1] = view }
     } else {
-      members.push(view)
+      support.push(view)
     }
   }
 
-  members
+  support
 }
+
+// How the set of views that was kept compares with the other sets.
+pub type Choice =
+  // No other set of as many views agrees.
+  | clear
+  // Another set of as many views agrees too, and has at least as much error.
+  | tied
+  // The search used up its trials, so there may be a set that's as large or larger.
+  | unfinished
+
+// Improves on `first` by branch and bound, fitting at most `max_trials` sets. It ignores sets of
+// fewer than `min_views`, which has to be at least 2. Of the largest, it keeps the least error.
+pub fn largest(
+  views: [View],
+  take first: Fit,
+  limit: F64,
+  min_views: Int,
+  max_trials: Int,
+) -> (Fit, Choice) {
+  if first.views.size == views.size { return (first, :clear) }
+
+  // The likeliest sets come first, in case the trials run out.
+  closest_first = views.sorted_by(view => view.error(first.spot))
+  var search = Search { best: first, limit, min_views, trials_left: max_trials }
+  search.explore([], closest_first) catch _ { return (search.best, :unfinished) }
+  (search.best, if search.is_tied { :tied } else { :clear })
+}
+
+type Search { best: Fit, is_tied: Bool = false, limit: F64, min_views: Int, trials_left: Int }
+type OutOfTrials {}
+
+fn Search.size_needed(self) -> Int { max(@best.views.size, @min_views) }
+
+// Tries the sets that have all of `kept` and some of `open`. Each view in `open` is from a camera
+// that `kept` doesn't have, and agrees with `kept`.
+fn Search.explore(edit self, kept: [View], open: [View]) {
+  everything = kept + open
+  cameras = Set.of(everything.map(view => view.sighting.camera)).size
+  if cameras < @size_needed() { return }
+  if cameras == everything.size and @trial(everything) is some(found) { return @offer(found) }
+
+  // Each pass covers the sets whose last view from `open` is this one.
+  for i, view in open {
+    with_view = kept + [view]
+    companions = @screen(with_view, open[..i]) else continue
+    @explore(with_view, companions)
+  }
+}
+
+// Returns the candidates that agree with `kept`, each taken alone, or none if too few do.
+fn Search.screen(edit self, kept: [View], candidates: [View]) -> List<View>? {
+  var companions = List<View>()
+  for i, view in reverse candidates {
+    if kept.size + companions.size + i + 1 < @size_needed() { return none }
+    is_new_camera = kept.all(other => other.sighting.camera != view.sighting.camera)
+    if is_new_camera and @trial(kept + [view]) is not none { companions.push(view) }
+  }
+
+  companions.reversed()
+}
+
+fn Search.trial(edit self, take views: List<View>) -> Fit? {
+  if @trials_left <= 0 { fail OutOfTrials {} }
+  @trials_left -= 1
+  fit_afresh(views, @limit)
+}
+
+// Takes a set that's at least as large as the best.
+fn Search.offer(edit self, take found: Fit) {
+  is_larger = found.views.size > @best.views.size
+  @is_tied = not is_larger and (@is_tied or members(found) != members(@best))
+  if is_larger or found.squared_error < @best.squared_error { @best = found }
+}
+
+fn members(found: Fit) -> Set<Int> { Set.of(found.views.map(view => view.index)) }

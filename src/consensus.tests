@@ -45,3 +45,36 @@ test "nothing agrees without two cameras whose rays meet" {
   sightings: List<Sighting> = each([], [a], [a, a], [a, astray])
   expect from_pairs(views_of(cameras, sightings), 2.0) is none
 }
+
+// Returns every subset that agrees and has two or more cameras, none of them twice.
+fn every_agreeing_set(views: [View]) -> List<Fit> {
+  var found = List<Fit>()
+  for mask in 0..(2).pow(views.size) {
+    subset = views.filter(view => ((mask >> view.index) & 1) == 1)
+    cameras = Set.of(subset.map(view => view.sighting.camera))
+    if subset.size < 2 or cameras.size < subset.size { continue }
+    if fit(subset, first_guess(subset), 2.0) is some(agreed) { found.push(agreed) }
+  }
+
+  found
+}
+
+test "the search picks what trying every subset does" (seed: u32) {
+  var rng = random.new(seed)
+  (cameras, point) = (any_ring(edit rng, 5), any_point(edit rng, 1.0))
+
+  // With this much noise, many sets only just agree or disagree. Two cameras have two sightings.
+  noise = 2.0 + rng.float() * 8.0
+  sightings = sightings_of(edit rng, cameras, point, noise)
+    + sightings_of(edit rng, cameras[..2], point, noise)
+
+  views = views_of(cameras, sightings.sorted_by(sighting => sighting.camera))
+  sets = every_agreeing_set(views)
+  first = from_pairs(views, 2.0) else panic("of so many pairs, one agrees")
+  (best, choice) = largest(views, first, 2.0, 2, 1_000_000)
+  winners = sets.filter(set => set.views.size >= best.views.size)
+  expect winners.any(set => members(set) == members(best))
+  expect winners.all(set => set.views.size == best.views.size)
+  expect winners.all(set => set.squared_error >= best.squared_error - 1e-3)
+  expect choice == if winners.size == 1 { :clear } else { :tied }
+}
