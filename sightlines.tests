@@ -174,3 +174,30 @@ test "a search that runs out of trials says so, and keeps what the pairs found" 
   expect used_of(found) == [0, 1, 3]
   expect found.choice == :unfinished
 }
+
+// Returns cameras that see the origin anywhere in their pictures, through wide or long lenses, from
+// distances that differ by up to 1,000 times. They may be all around it, or almost on one line.
+fn any_awkward_rig(edit rng: random.Rng) -> List<Camera> {
+  spread = (10.0).pow(-4.0 * rng.float())
+  is_one_sided = rng.chance(0.5)
+  List.filled_by(rng.between(2, 7), _ => {
+    side = if is_one_sided or rng.chance(0.5) { 1.0 } else { -1.0 }
+    distance = (10.0).pow(3.0 * rng.float())
+    position = (vec3(side, 0.0, 0.0) + any_point(edit rng, 2.0 * spread)) * distance
+    focal_length = 500.0 * (20.0).pow(rng.float())
+    target = any_point(edit rng, position.length() * 200.0 / focal_length)
+    aimed(position, target, Lens { ..barrel, fx: focal_length, fy: focal_length })
+  })
+}
+
+fn keeps_every_view(seed: u32) -> Bool {
+  var rng = random.new(seed)
+  cameras = any_awkward_rig(edit rng)
+  locate(cameras, sightings_of(edit rng, cameras, origin, 1.99)).used.size == cameras.size
+}
+
+test "no good view is lost in an awkward rig" (seed: u32) { expect keeps_every_view(seed) }
+
+test "rigs that once trapped the fit at a lens, or at a false minimum" {
+  expect keeps_every_view(each(370, 433, 767, 2249, 3100, 6461, 81396, 90314, 128830, 737636401))
+}

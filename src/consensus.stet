@@ -97,6 +97,8 @@ fn Search.size_needed(self) -> Int { max(@best.views.size, @min_views) }
 // Tries the sets that have all of `kept` and some of `open`. Each view in `open` is from a camera
 // that `kept` doesn't have, and agrees with `kept`.
 fn Search.explore(edit self, kept: [View], open: [View]) {
+  decreases open.size
+
   everything = kept + open
   cameras = Set.of(everything.map(view => view.sighting.camera)).size
   if cameras < @size_needed() { return }
@@ -106,12 +108,16 @@ fn Search.explore(edit self, kept: [View], open: [View]) {
   for i, view in open {
     with_view = kept + [view]
     companions = @screen(with_view, open[..i]) else continue
+
+    // allow(deep-input): going d levels down takes about d * d / 2 trials.
     @explore(with_view, companions)
   }
 }
 
 // Returns the candidates that agree with `kept`, each taken alone, or none if too few do.
 fn Search.screen(edit self, kept: [View], candidates: [View]) -> List<View>? {
+  claim if succeeds and result is some(found) { found.size <= candidates.size }
+
   var companions = List<View>()
   for i, view in reverse candidates {
     if kept.size + companions.size + i + 1 < @size_needed() { return none }

@@ -8,40 +8,56 @@ import ./spot { Spot, View, squared_error }
 // wall.
 const margin = 1e-5
 
+// Right at a camera's lens, a spot has no error in that camera. That can draw a fit in, and
+// rounding would then trap it there. So it keeps away by this fraction of the distance to the
+// farthest camera.
+const clearance = 1e-5
+
+// Every view resists a step this much, so that there's one best step even if few of them pull.
+const damping = 1e-7
+
 // Some views, a spot that's within the limit in all of them, and the sum of their squared errors.
 pub data Fit { views: List<View>, spot: Spot, squared_error: F64 }
 
 // Searches from `start` for the spot with the least squared error, among those that are within
 // `limit` pixels in every view. Returns none if it finds none, which means that the views disagree.
-//
-// Plain least squares can leave one view over the limit, where a compromise would suit them all. So
-// if that happens, the fit goes on with a stiffer and stiffer penalty on each error's excess.
 pub fn fit(take views: List<View>, start: Spot, limit: F64) -> Fit? {
   wall = limit * (1.0 - margin)
-  var spot = start
-  for stiffness in [0.0, 1e1, 1e2, 1e3, 1e4, 1e5, 1e6, 1e7, 1e8, 1e9] {
-    penalty = Penalty { wall, stiffness }
-    spot = try descend(views, spot, penalty)
-    if views.all(view => view.error(spot) <= limit) {
-      return Fit { squared_error: squared_error(views, spot), views, spot }
-    }
-
-    // A spot that was inside every wall would have cost less than this.
-    if penalty.cost(views, spot) > F64(views.size) * wall * wall { return none }
-  }
-
-  none
+  var spot = try descend(views, start, Penalty { wall, pull: 1.0, stiffness: 0.0 })
+  if not is_within(views, spot, limit) { spot = try compromise(views, spot, wall, limit) }
+  Fit { squared_error: squared_error(views, spot), views, spot }
 }
 
-// An error costs its square, plus `stiffness` times the square of its excess over `wall`.
-data Penalty { wall: F64, stiffness: F64 }
+// Plain least squares can leave one view over the limit, where another spot would suit them all.
+fn compromise(views: [View], start: Spot, wall: F64, limit: F64) -> Spot? {
+  // Whether there is one is decided by the excesses alone. Each view allows a convex cone, so that
+  // cost has no false minimum, which a mix with the squared errors does have.
+  inside = try descend(views, start, Penalty { wall, pull: 0.0, stiffness: 1.0 })
+  if not is_within(views, inside, limit) { return none }
+
+  var spot = inside
+  for stiffness in [1e1, 1e3, 1e5, 1e7, 1e9] {
+    spot = descend(views, spot, Penalty { wall, pull: 1.0, stiffness }) else break
+    if is_within(views, spot, limit) { return spot }
+  }
+
+  inside
+}
+
+fn is_within(views: [View], spot: Spot, limit: F64) -> Bool {
+  views.all(view => view.error(spot) <= limit)
+}
+
+// An error costs `pull` times its square, plus `stiffness` times the square of its excess over
+// `wall`.
+data Penalty { wall: F64, pull: F64, stiffness: F64 }
 
 fn Penalty.cost(self, views: [View], spot: Spot) -> F64 {
   var total = 0.0
   for view in views {
     error = view.error(spot)
     if not error.is_finite() { return F64.infinity() }
-    total += error.powi(2) + @stiffness * max(error - @wall, 0.0).powi(2)
+    total += @pull * error.powi(2) + @stiffness * max(error - @wall, 0.0).powi(2)
   }
 
   total
@@ -52,6 +68,7 @@ fn descend(views: [View], start: Spot, penalty: Penalty) -> Spot? {
   var spot = start, cost = penalty.cost(views, start)
   if not cost.is_finite() { return none }
   for _ in 0..100 {
+    spot = spot.anchored_nearby(views)
     step = try newton_step(views, spot, penalty)
     if not step.gain > cost * 1e-12 + 1e-20 { break }
     (next, next_cost) = line_search(views, spot, penalty, step, cost) else break
@@ -67,7 +84,9 @@ data Step { turn: Vector, approach: F64, gain: F64 }
 
 // Takes as much of the step as lowers the cost, and returns the new spot and its cost.
 fn line_search(views: [View], spot: Spot, penalty: Penalty, step: Step, cost: F64) -> (Spot, F64)? {
-  var share = 1.0
+  // With no pull, a whole step would put a view right on its wall, where the next step wouldn't see
+  // it. Two views could then push the spot back and forth for a long time.
+  var share = if penalty.pull > 0.0 { 1.0 } else { 0.9 }
   for _ in 0..40 {
     direction = spot.direction + step.turn * share
     length = direction.length()
@@ -84,27 +103,28 @@ fn line_search(views: [View], spot: Spot, penalty: Penalty, step: Step, cost: F6
 fn newton_step(views: [View], spot: Spot, penalty: Penalty) -> Step? {
   first = try spot.direction.unit_perpendicular()
   second = spot.direction.cross(first)
-  var equations = Equations {}
+  var equations = Equations {}, span = 0.0
   for view in views {
     seen = try view.camera.project_with_gradients(spot.seen_from(view.camera.position))
     baseline = spot.anchor - view.camera.position
+    span = max(span, baseline.max_abs_component())
     of_x = vec3(seen.of_x.dot(first), seen.of_x.dot(second), seen.of_x.dot(baseline))
     of_y = vec3(seen.of_y.dot(first), seen.of_y.dot(second), seen.of_y.dot(baseline))
     miss = view.sighting.pixel - seen.pixel
     error = miss.length()
     if error <= penalty.wall {
-      equations.add(of_x, miss.x, 1.0)
-      equations.add(of_y, miss.y, 1.0)
+      equations.add(of_x, miss.x * penalty.pull, penalty.pull + damping)
+      equations.add(of_y, miss.y * penalty.pull, penalty.pull + damping)
     } else {
       // The wall is a circle, so the cost curves much more across it than along it.
       (across, along) = (of_x * miss.x + of_y * miss.y, of_y * miss.x - of_x * miss.y)
-      force = error + penalty.stiffness * (error - penalty.wall)
-      equations.add(across / error, force / (1.0 + penalty.stiffness), 1.0 + penalty.stiffness)
-      equations.add(along / error, 0.0, force / error)
+      force = penalty.pull * error + penalty.stiffness * (error - penalty.wall)
+      equations.add(across / error, force, penalty.pull + penalty.stiffness)
+      equations.add(along / error, 0.0, force / error + damping)
     }
   }
 
-  change = equations.solve(-spot.nearness)
+  change = equations.solve(-spot.nearness, max(1.0 / (span * clearance) - spot.nearness, 0.0))
   Step {
     turn: first * change.x + second * change.y,
     approach: change.z,
@@ -123,24 +143,24 @@ type Equations {
   right: Change = Vec3.zero(),
 }
 
-// Asks for a change whose dot product with `rate` is `wanted`.
-fn Equations.add(edit self, rate: Change, wanted: F64, weight: F64) {
+// Adds a spring on the change's dot product with `rate`, which `force` pulls on.
+fn Equations.add(edit self, rate: Change, force: F64, weight: F64) {
   weighted = rate * weight
   @x += weighted * rate.x
   @y += weighted * rate.y
   @z += weighted * rate.z
-  @right += weighted * wanted
+  @right += rate * force
 }
 
-// Returns the best change whose z is at least `least_z`. It eliminates z last, since the views may
+// Returns the best change whose z is in the range. It eliminates z last, since the views may
 // say nothing about depth, and then z is 0 and the other two can still be found.
-fn Equations.solve(self, least_z: F64) -> Change {
+fn Equations.solve(self, least_z: F64, most_z: F64) -> Change {
   y = @y - @x * (@y.x / @x.x)
   right_y = @right.y - @right.x * (@y.x / @x.x)
   pivot = @z.z - @x.z * (@z.x / @x.x) - y.z * (y.z / y.y)
   right_z = @right.z - @right.x * (@z.x / @x.x) - right_y * (y.z / y.y)
 
-  change_z = if pivot > @z.z * 1e-14 { max(right_z / pivot, least_z) } else { 0.0 }
+  change_z = if pivot > @z.z * 1e-14 { (right_z / pivot).clamp(least_z, most_z) } else { 0.0 }
   change_y = (right_y - y.z * change_z) / y.y
   vec3((@right.x - @x.y * change_y - @x.z * change_z) / @x.x, change_y, change_z)
 }

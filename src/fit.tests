@@ -86,7 +86,7 @@ test "views disagree just when no compromise is within the limit" {
   expect (fit(views, first_guess(views), 2.0) is none) == (drop > 4.0)
 }
 
-test "views agree even if each is almost at the limit" (seed: u32, count: Count) {
+fn expect_agreement_near_limit(seed: u32, count: Count) {
   var rng = random.new(seed)
   (cameras, point) = (any_ring(edit rng, count), any_point(edit rng, 1.0))
   sightings = List.filled_by(count, i => {
@@ -98,3 +98,9 @@ test "views agree even if each is almost at the limit" (seed: u32, count: Count)
   expect views.all(view => view.error(found) <= 2.0)
   expect squared_error(views, found) <= squared_error(views, spot_at(point))
 }
+
+test "views agree even if each is almost at the limit" (seed: u32, count: Count) {
+  expect_agreement_near_limit(seed, count)
+}
+
+test "two views that barely overlap agree" { expect_agreement_near_limit(1604153935, 4) }

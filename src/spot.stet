@@ -32,15 +32,26 @@ pub fn Spot.position(self) -> Vector? {
   if position.is_finite() { position } else { none }
 }
 
+// Returns the same place, anchored at the nearest of the views' cameras. There has to be a view.
+pub fn Spot.anchored_nearby(self, views: [View]) -> Spot {
+  anchor = nearest(views, self).camera.position
+  direction = @seen_from(anchor)
+  length = direction.length()
+  Spot { anchor, direction: direction / length, nearness: @nearness / length }
+}
+
+fn nearest(views: [View], spot: Spot) -> read View {
+  views.min_by(view => spot.seen_from(view.camera.position).length_squared())
+    else panic("there's a view")
+}
+
 // Returns a rough place for the views to meet, on one of their rays. There has to be a view.
 pub fn first_guess(views: [View]) -> Spot {
   // The closer a camera is to the marker, the less its ray can miss by.
-  rough = crossing(views[0], views)
-  nearest = views.min_by(view => rough.seen_from(view.camera.position).length_squared())
-    else panic("there's a view")
+  along = nearest(views, crossing(views[0], views))
 
   // Rays that are almost parallel can cross anywhere, even behind their cameras.
-  (crossed, ahead) = (crossing(nearest, views), ahead_of_all(nearest, views))
+  (crossed, ahead) = (crossing(along, views), ahead_of_all(along, views))
   if squared_error(views, crossed) < squared_error(views, ahead) { crossed } else { ahead }
 }
 
