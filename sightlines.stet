@@ -5,6 +5,7 @@ pub module
 import ./src/camera
 import ./src/consensus
 import ./src/depth { Beam, fix_depth }
+import ./src/epipolar
 import ./src/lens
 import ./src/spot { Spot, View }
 import ./src/verdicts { Expected, Verdicts, has_distinct_cameras, judge, lists_each_once }
@@ -20,6 +21,8 @@ pub type Used = verdicts.Used
 pub type Rejected = verdicts.Rejected
 pub type Reason = verdicts.Reason
 pub type Choice = consensus.Choice
+pub type SearchLine = epipolar.SearchLine
+pub type Segment = epipolar.Segment
 
 // The search stays this fraction inside the error limit, so that rounding its spot to a position in
 // the world doesn't push a view over.
@@ -113,6 +116,10 @@ pub fn locate(cameras: [Camera], sightings: [Sighting], options: Options = Optio
     else as_direction(cameras, sightings, beams, best.spot, choice, options)
     else as_unknown(sightings, beams, choice)
 }
+
+// Returns where in a camera's picture to look for something that's on a ray. The ray may come from
+// another camera's sighting, by `Camera.ray`, or from an estimate that's only a direction.
+pub fn search_line(ray: Ray, camera: Camera) -> SearchLine { epipolar.trace_ray(ray, camera) }
 
 // The point is in front of the sighting's camera, and appears `error` pixels from the sighting.
 spec fn supports(cameras: [Camera], sighting: Sighting, point: Vector, error: F64) -> Bool {

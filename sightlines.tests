@@ -201,3 +201,12 @@ test "no good view is lost in an awkward rig" (seed: u32) { expect keeps_every_v
 test "rigs that once trapped the fit at a lens, or at a false minimum" {
   expect keeps_every_view(each(370, 433, 767, 2249, 3100, 6461, 81396, 90314, 128830, 737636401))
 }
+
+test "a direction leads to the sighting that gives it a depth" {
+  marker = vec3(3.0, 80.0, 2.0)
+  cameras = stereo() + [aimed(vec3(40.0, 60.0, 9.0), vec3(0.0, 70.0, 0.0), barrel)]
+  sightings = seen_by(cameras, marker)
+  :direction(ray) = locate(cameras, sightings[..2]).estimate else panic("it's too far for a depth")
+  expect search_line(ray, cameras[2]).distance(sightings[2].pixel) < 0.05
+  expect (position_of(locate(cameras, sightings)) - marker).length() < 1e-9
+}

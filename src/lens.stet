@@ -29,29 +29,51 @@ pub fn Lens.pinhole(width: Int, height: Int, focal_length: F64) -> Lens {
   Lens { width, height, fx: focal_length, fy: focal_length, cx, cy }
 }
 
+// Returns the top left and bottom right corners of the picture.
+internal fn Lens.corners(self) -> (Pixel, Pixel) {
+  (vec2(-0.5, -0.5), vec2(F64(@width), F64(@height)) - 0.5)
+}
+
 // A lens whose values have been checked. Far from the axis, a distortion polynomial folds back, and
 // would put things that are well out of view in the middle of the picture. So the model is only
-// used for slopes up to `reach` long, where no two of them share a pixel.
-pub type Optics { pub readonly lens: Lens, pub readonly reach: F64 }
+// used for slopes up to `reach` long, where no two of them share a pixel. No slope that's longer
+// than `picture_reach` is in the picture.
+pub type Optics {
+  pub readonly lens: Lens,
+  pub readonly reach: F64,
+  pub readonly picture_reach: F64,
+}
 
 // Returns none if a value isn't finite, or a size or a focal length isn't positive.
 pub fn Optics.of(lens: Lens) -> Optics? {
   values = [lens.fx, lens.fy, lens.cx, lens.cy, lens.k1, lens.k2, lens.p1, lens.p2, lens.k3]
   if not values.all(value => value.is_finite()) { return none }
   if lens.width < 1 or lens.height < 1 or lens.fx <= 0.0 or lens.fy <= 0.0 { return none }
-  Optics { lens, reach: try find_reach(lens) }
+  reach = try find_reach(lens, F64.infinity())
+  Optics { lens, reach, picture_reach: try find_reach(lens, corner_radius(lens)) }
 }
 
-// Walks outward in steps of 1%, from almost on the axis to almost at a right angle to it.
-fn find_reach(lens: Lens) -> F64? {
+// Walks outward in steps of 1%, from almost on the axis to almost at a right angle to it. It stops
+// before the lens folds, or once the whole circle is farther out than `enough` after distortion.
+fn find_reach(lens: Lens, enough: F64) -> F64? {
+  tangential = lens.p1.hypot(lens.p2)
   var reach: F64? = none, radius = 1e-5
   for _ in 0..2_600 {
     if not is_unfolded(lens, radius) { break }
     reach = radius
+    square = radius * radius
+    if radius * magnification(lens, square) - 3.0 * tangential * square > enough { break }
     radius *= 1.01
   }
 
   reach
+}
+
+// Returns how far the picture's farthest corner is from the center, in focal lengths.
+fn corner_radius(lens: Lens) -> F64 {
+  (low, high) = lens.corners()
+  center = vec2(lens.cx, lens.cy)
+  ((center - low).max(high - center) / vec2(lens.fx, lens.fy)).length()
 }
 
 // Whether the lens stretches the picture forward in every direction, all around this circle.
