@@ -29,8 +29,12 @@ pub fn fit(take views: List<View>, start: Spot, limit: F64) -> Fit? {
 }
 
 // Plain least squares can leave one view over the limit, where another spot would suit them all.
+// `start` is the least-squares spot.
 fn compromise(views: [View], start: Spot, wall: F64, limit: F64) -> Spot? {
-  // Whether there is one is decided by the excesses alone. Each view allows a convex cone, so that
+  // No move from there lowers every error. This settles most pairs with a mismatch.
+  if views.all(view => view.error(start) > limit) { return none }
+
+  // Otherwise it's decided by the excesses alone. Each view allows a convex cone, so that
   // cost has no false minimum, which a mix with the squared errors does have.
   inside = try descend(views, start, Penalty { wall, pull: 0.0, stiffness: 1.0 })
   if not is_within(views, inside, limit) { return none }
