@@ -2,6 +2,8 @@
 
 pub module
 
+must only panic explicitly
+
 import ./src/camera
 import ./src/consensus
 import ./src/depth { Beam, fix_depth }
@@ -108,13 +110,14 @@ pub fn locate(cameras: [Camera], sightings: [Sighting], options: Options = Optio
 
   check_input(cameras, sightings, options)
   beams = sightings.map(each => Beam.of(cameras[each.camera], each.pixel, options.max_error))
-  views = sorted_views(cameras, sightings, beams)
+  marker = Marker { cameras, sightings, beams, options }
+  views = marker.sorted_views()
   limit = options.max_error * (1.0 - rounding_room)
-  first = consensus.from_pairs(views, limit) else return as_unknown(sightings, beams, :clear)
+  first = consensus.from_pairs(views, limit) else return marker.as_unknown(:clear)
   (best, choice) = consensus.largest(views, first, limit, options.min_views, options.max_trials)
-  as_position(cameras, sightings, beams, best.spot, choice, options)
-    else as_direction(cameras, sightings, beams, best.spot, choice, options)
-    else as_unknown(sightings, beams, choice)
+  marker.as_position(best.spot, choice)
+    else marker.as_direction(best.spot, choice)
+    else marker.as_unknown(choice)
 }
 
 // Returns where in a camera's picture to look for something that's on a ray. The ray may come from
@@ -160,18 +163,23 @@ fn check_input(cameras: [Camera], sightings: [Sighting], options: Options) fails
   }
 }
 
+// One call's checked input, with the beam of each sighting that has one.
+type Marker { cameras: [Camera], sightings: [Sighting], beams: [Beam?], options: Options }
+  claim @beams.size == @sightings.size
+  claim every sighting in @sightings { 0 <= sighting.camera < @cameras.size }
+  claim every i, each in @beams {
+    if each is some(beam) {
+      identical(direction_of(@cameras, @sightings, i), some(beam.direction))
+    }
+  }
+
 // The search needs each camera's views together. Sorting them fully also keeps the answer from
 // depending on the caller's order.
-fn sorted_views(cameras: [Camera], sightings: [Sighting], beams: [Beam?]) -> List<View> {
+fn Marker.sorted_views(self) -> List<View> {
   var views = List<View>()
-  for index, sighting in sightings {
-    beam = beams[index] else continue
-    views.push(View {
-      index,
-      sighting,
-      camera: cameras[sighting.camera],
-      direction: beam.direction,
-    })
+  for index, sighting in @sightings {
+    direction = (@beams[index] else continue).direction
+    views.push(View { index, sighting, camera: @cameras[sighting.camera], direction })
   }
 
   views.sort_by(view => (view.sighting.camera, view.sighting.pixel.x, view.sighting.pixel.y))
@@ -179,69 +187,53 @@ fn sorted_views(cameras: [Camera], sightings: [Sighting], beams: [Beam?]) -> Lis
 }
 
 // Returns none unless enough views support the spot's position, and two of them give it a depth.
-fn as_position(
-  cameras: [Camera],
-  sightings: [Sighting],
-  beams: [Beam?],
-  spot: Spot,
-  choice: Choice,
-  options: Options,
-) -> Location? {
-  proved require every i, each in beams {
-    if each is some(beam) {
-      identical(direction_of(cameras, sightings, i), some(beam.direction))
-    }
-  }
-
-  claim if result is some(found) { has_wide_pair(cameras, sightings, found.used, options) }
+fn Marker.as_position(self, spot: Spot, choice: Choice) -> Location? {
+  claim if result is some(found) { has_wide_pair(@cameras, @sightings, found.used, @options) }
 
   point = try spot.position()
-  expected = List.filled_by(sightings.size, i => {
-    expect_at(cameras[sightings[i].camera].project(point), beams[i])
+  expected = List.filled_by(@sightings.size, i => {
+    expect_at(@cameras[@sightings[i].camera].project(point), @beams[i])
   })
 
-  Verdicts { used, rejected } = judge(sightings, expected, options.max_error)
-  if used.size < options.min_views or not has_depth(used, beams, options) { return none }
+  Verdicts { used, rejected } = judge(@sightings, expected, @options.max_error)
+  if used.size < @options.min_views or not @has_depth(used) { return none }
   Location { estimate: :position(point), used, rejected, choice }
 }
 
+fn Marker.has_depth(self, used: [Used]) -> Bool {
+  proved require every entry in used { 0 <= entry.sighting < @sightings.size }
+
+  min_sine = @options.min_angle_degrees.to_radians().sin()
+  used.any(a => used.any(b => {
+    @beams[a.sighting] is some(first)
+      and @beams[b.sighting] is some(second)
+      and fix_depth(first, second, min_sine)
+  }))
+}
+
 // Returns none unless enough views support the spot.
-fn as_direction(
-  cameras: [Camera],
-  sightings: [Sighting],
-  beams: [Beam?],
-  spot: Spot,
-  choice: Choice,
-  options: Options,
-) -> Location? {
-  expected = List.filled_by(sightings.size, i => {
-    camera = cameras[sightings[i].camera]
-    expect_at(camera.project_direction(spot.seen_from(camera.position)), beams[i])
+fn Marker.as_direction(self, spot: Spot, choice: Choice) -> Location? {
+  expected = List.filled_by(@sightings.size, i => {
+    camera = @cameras[@sightings[i].camera]
+    expect_at(camera.project_direction(spot.seen_from(camera.position)), @beams[i])
   })
 
-  Verdicts { used, rejected } = judge(sightings, expected, options.max_error)
-  if used.size < options.min_views { return none }
-  origin = cameras[try used.map(entry => sightings[entry.sighting].camera).min()].position
+  Verdicts { used, rejected } = judge(@sightings, expected, @options.max_error)
+  if used.size < @options.min_views { return none }
+  lowest = try used.min_by(entry => @sightings[entry.sighting].camera)
+  origin = @cameras[@sightings[lowest.sighting].camera].position
   ray = Ray { origin, direction: try spot.seen_from(origin).normalize() }
   Location { estimate: :direction(ray), used, rejected, choice }
 }
 
-fn as_unknown(sightings: [Sighting], beams: [Beam?], choice: Choice) -> Location {
-  expected = beams.map(beam => Expected.nowhere(if beam is none { :no_ray } else { :no_agreement }))
-  Verdicts { used, rejected } = judge(sightings, expected, 0.0)
+fn Marker.as_unknown(self, choice: Choice) -> Location {
+  expected =
+    @beams.map(beam => Expected.nowhere(if beam is none { :no_ray } else { :no_agreement }))
+  Verdicts { used, rejected } = judge(@sightings, expected, @options.max_error)
   Location { estimate: :unknown, used, rejected, choice }
 }
 
 fn expect_at(pixel: Pixel?, beam: Beam?) -> Expected {
   if beam is none { return :nowhere(:no_ray) }
   :at(pixel else return :nowhere(:out_of_view))
-}
-
-fn has_depth(used: [Used], beams: [Beam?], options: Options) -> Bool {
-  min_sine = options.min_angle_degrees.to_radians().sin()
-  used.any(a => used.any(b => {
-    beams[a.sighting] is some(first)
-      and beams[b.sighting] is some(second)
-      and fix_depth(first, second, min_sine)
-  }))
 }

@@ -48,7 +48,8 @@ fn nearest(views: [View], spot: Spot) -> read View {
 // Returns a rough place for the views to meet, on one of their rays. There has to be a view.
 pub fn first_guess(views: [View]) -> Spot {
   // The closer a camera is to the marker, the less its ray can miss by.
-  along = nearest(views, crossing(views[0], views))
+  first = views.first() else panic("there's a view")
+  along = nearest(views, crossing(first, views))
 
   // Rays that are almost parallel can cross anywhere, even behind their cameras.
   (crossed, ahead) = (crossing(along, views), ahead_of_all(along, views))
