@@ -210,3 +210,16 @@ test "a direction leads to the sighting that gives it a depth" {
   expect search_line(ray, cameras[2]).distance(sightings[2].pixel) < 0.05
   expect (position_of(locate(cameras, sightings)) - marker).length() < 1e-9
 }
+
+test "a direction's ray passes within the limit of every sighting that's used" (seed: u32) {
+  var rng = random.new(seed)
+  cameras = List.filled_by(4, _ => aimed(any_point(edit rng, 0.3), vec3(0.0, 1e3, 0.0), barrel))
+  marker = (vec3(0.0, 1.0, 0.0) + any_point(edit rng, 0.2)) * (150.0 + rng.float() * 300.0)
+  sightings = sightings_of(edit rng, cameras, marker, 1.9)
+  found = locate(cameras, sightings)
+  :direction(ray) = found.estimate else panic("the rays are under a degree apart")
+  expect used_of(found) == [0, 1, 2, 3]
+  for sighting in sightings {
+    expect search_line(ray, cameras[sighting.camera]).distance(sighting.pixel) < 2.05
+  }
+}
