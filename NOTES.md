@@ -12,3 +12,14 @@
 4. A point has as many different cameras behind it as I asked for. No camera counts twice.
 5. Mismatched sightings don't move my point: the largest agreeing set of views is kept, and the point fits them as well as the limit allows.
 6. If a marker is on a ray and in another camera's picture, it's on the line that I'm told to search.
+
+## Other rules
+- Rays that point at each other along one line are parallel too.
+- Two rays give no depth if one passes through the other's camera, to within the error limit.
+- A direction is a ray from the lowest-numbered camera that's used.
+- One sighting alone gives no estimate, and is rejected. `Camera.ray` gives its direction.
+- A sighting may be outside its picture. The picture's size only crops search lines.
+- A lens reaches only as far from its axis as its distortion goes without folding back. Nothing beyond that is seen.
+- Views that could only agree within 0.002% of the error limit may be taken to disagree.
+- A fit doesn't approach a camera closer than about 1/100,000 of the distance to the farthest camera in its set.
+- The order of the sightings doesn't change the estimate.

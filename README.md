@@ -1,3 +1,82 @@
 # sightlines
 
-Recovers 3D points from where they appear in several known camera views.
+A Stet package that recovers 3D points from where they appear in several known camera views, for motion capture or measuring from photographs. It rejects mismatched sightings, and gives only a direction when the views can't determine a depth.
+
+Add it to your project with `stet add PATH/TO/THIS/FOLDER geometry/sightlines`. It uses `extra/space`, for rotations.
+
+```stet
+import geometry/sightlines { Camera, Lens, Sighting, locate, search_line }
+import vectors { vec2, vec3 }
+
+fn main() {
+  lens = Lens.pinhole(1920, 1080, 1000.0)  // The width, height and focal length, in pixels.
+  (middle, up) = (vec3(0.0, 0.0, 1.0), vec3(0.0, 0.0, 1.0))
+  cameras = [vec3(4.0, 0.0, 2.5), vec3(0.0, 4.0, 2.5), vec3(-3.0, -3.0, 2.5)]
+    .map(position => Camera.looking_at(position, middle, up, lens))
+
+  found = locate(cameras, [
+    Sighting { camera: 0, pixel: vec2(907.3, 469.8) },
+    Sighting { camera: 1, pixel: vec2(890.1, 436.6) },
+    Sighting { camera: 2, pixel: vec2(1210.0, 610.0) },  // This one is a mismatch.
+  ])
+
+  if found.choice is not :clear { Log.line("another set of views may agree as well") }
+  for entry in found.rejected { Console.print("rejected sighting {entry.sighting}") }
+  match found.estimate {
+    :position(p) => Console.print("at {p.x.to_fixed(2)} {p.y.to_fixed(2)} {p.z.to_fixed(2)}")
+    :direction(ray) => Console.print("no depth, so search {search_line(ray, cameras[2]).segments}")
+    :unknown => Console.print("too few views agree")
+  }
+}
+```
+
+That prints `rejected sighting 2` and `at 0.30 -0.20 1.40`. demo/main.stet is a longer example.
+
+## Cameras
+Conventions are OpenCV's. A camera's x is to the right, y is down and z is forward, and pixel (0, 0) is the middle of the top left pixel. The world is right-handed, in any unit.
+
+| Call | What it does |
+|-|-|
+| `Lens { width, height, fx, fy, cx, cy }` | Describes a lens. The distortion values `k1`, `k2`, `p1`, `p2` and `k3` are 0 unless you give them. |
+| `Camera.new(position, orientation, lens)` | Makes a camera. `orientation` is a `space.Quat` that turns the camera's axes into the world's. |
+| `Camera.from_extrinsics(rotation, translation, lens)` | Makes one from a world-to-camera pose. For OpenCV's `rvec`, use `Quat.from_rotation_vector`. |
+| `Camera.looking_at(position, target, up, lens)` | Makes one that's aimed at a point. |
+| `camera.project(point)` | Returns a point's pixel, or none if it's behind the camera or beyond the lens's reach. |
+| `camera.ray(pixel)` | Returns the sight line through a pixel. |
+
+## Locating a marker
+`locate(cameras, sightings, options)` handles one marker. It tries each pair of rays, keeps the largest set of views that agree, and moves the point to the least squared error that keeps all of them within the limit. A camera may offer several candidate sightings, of which at most one is used. It returns:
+
+- `estimate`: a `:position`, a `:direction` if the rays are too close to parallel, or `:unknown` if too few views agree.
+- `used`: the index and the error of each sighting that supports the estimate.
+- `rejected`: the index of each other sighting, and a reason: `:too_far(pixels)`, `:out_of_view`, `:outdone` by another from its camera, `:no_ray` (as for a NaN) or `:no_agreement`.
+- `choice`: `:clear`, or `:tied` if another set of as many views agrees, or `:unfinished` if the search ran out of trials.
+
+| Option | Default | Meaning |
+|-|-|-|
+| `max_error` | 2.0 | How many pixels a sighting that's used may be from where the answer appears |
+| `min_angle_degrees` | 1.0 | Rays that cross at less than this give only a direction |
+| `min_views` | 2 | How many cameras have to agree. Two can't expose a mismatch that happens to be on the search line, so ask for 3 if you have them |
+| `max_trials` | 20,000 | How many sets of views may be tried, after the pairs, to make sure that none is larger |
+
+`search_line(ray, camera)` returns the part of a ray that's in a camera's picture, as `segments` from near to far, which follow the lens's distortion. Its `distance(pixel)` says how far a candidate is from it.
+
+## Speed
+On one core, bench/main.stet measured 4 µs for a marker with 8 good views. With a fifth of the sightings mismatched, it was 50 µs for 8 views, 0.5 ms for 30, 5 ms for 100 and 0.5 s for 1,000. The time grows with the square of the sightings, and up to the cube if many are near the error limit. By 1,000 views the default trials often run out.
+
+## What's proved
+These hold for every call of `locate`. The ones about an answer hold because its last pass measures each sighting against that answer, and doesn't trust the search.
+- A position is in front of every camera that supports it. In each, the error that's reported is the distance from the sighting to `camera.project(position)`, and is within the limit.
+- Every sighting is listed exactly once, as used or rejected.
+- A position is only given if two of the used sightings' rays, by `camera.ray`, are at least the least angle from parallel.
+- A position or a direction has at least `min_views` sightings, each from a different camera. An unknown estimate uses none.
+- The call fails exactly when an option is out of range or a sighting names a camera that isn't there.
+
+No index or integer sum in the package can fail.
+
+## What's only tested
+- That `project` and `ray` match the lens's formula and undo each other.
+- That a marker is found at all, that the set of views is the largest, and that ties are noticed. The search is compared with trying every subset, and with known markers in awkward rigs.
+- That the point has the least error, and that a direction fits its sightings.
+- That noise within the limit doesn't give a depth to a marker that's infinitely far away.
+- The reasons for rejections, and search lines, which stay within 0.05 pixels of the true curve.
