@@ -65,7 +65,7 @@ Conventions are OpenCV's. A camera's x is to the right, y is down and z is forwa
 On one core, bench/main.stet measured 4 µs for a marker with 8 good views. With a fifth of the sightings mismatched, it was 50 µs for 8 views, 0.5 ms for 30, 5 ms for 100 and 0.5 s for 1,000. The time grows with the square of the sightings, and up to the cube if many are near the error limit. By 1,000 views the default trials often run out.
 
 ## What's proved
-These hold for every call of `locate`. The ones about an answer hold because its last pass measures each sighting against that answer, and doesn't trust the search.
+These hold for every call of `locate`. The error limit, the least angle and the number of views are checked on every call, against the answer itself. What's proved is that no answer gets past those checks, whatever the search does.
 - A position is in front of every camera that supports it. In each, the error that's reported is the distance from the sighting to `camera.project(position)`, and is within the limit.
 - Every sighting is listed exactly once, as used or rejected.
 - A position is only given if two of the used sightings' rays, by `camera.ray`, are at least the least angle from parallel.

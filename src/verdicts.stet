@@ -56,6 +56,7 @@ pub fn judge(sightings: [Sighting], expected: [Expected], limit: F64) -> Verdict
   closest = closest_by_camera(sightings, expected)
   var used = List<Used>(), rejected = List<Rejected>()
   for i, sighting in sightings {
+    // Each pass lists this sighting, and no earlier pass has.
     invariant lists_each_once(used, rejected, i)
     invariant every entry in used { entry.sighting < i }
     invariant every entry in rejected { entry.sighting < i }
