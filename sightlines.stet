@@ -109,8 +109,8 @@ pub fn locate(cameras: [Camera], sightings: [Sighting], options: Options = Optio
   }
 
   check_input(cameras, sightings, options)
-  beams = sightings.map(each => Beam.of(cameras[each.camera], each.pixel, options.max_error))
-  marker = Marker { cameras, sightings, beams, options }
+  directions = sightings.map(each => cameras[each.camera].ray(each.pixel)?.direction)
+  marker = Marker { cameras, sightings, directions, options }
   views = marker.sorted_views()
   limit = options.max_error * (1.0 - rounding_room)
   first = consensus.from_pairs(views, limit) else return marker.as_unknown(:clear)
@@ -163,22 +163,18 @@ fn check_input(cameras: [Camera], sightings: [Sighting], options: Options) fails
   }
 }
 
-// One call's checked input, with the beam of each sighting that has one.
-type Marker { cameras: [Camera], sightings: [Sighting], beams: [Beam?], options: Options }
-  claim @beams.size == @sightings.size
+// One call's checked input, with the direction of each sighting that has a ray.
+type Marker { cameras: [Camera], sightings: [Sighting], directions: [Vector?], options: Options }
+  claim @directions.size == @sightings.size
   claim every sighting in @sightings { 0 <= sighting.camera < @cameras.size }
-  claim every i, each in @beams {
-    if each is some(beam) {
-      identical(direction_of(@cameras, @sightings, i), some(beam.direction))
-    }
-  }
+  claim every i, each in @directions { identical(each, direction_of(@cameras, @sightings, i)) }
 
 // The search needs each camera's views together. Sorting them fully also keeps the answer from
 // depending on the caller's order.
 fn Marker.sorted_views(self) -> List<View> {
   var views = List<View>()
   for index, sighting in @sightings {
-    direction = (@beams[index] else continue).direction
+    direction = @directions[index] else continue
     views.push(View { index, sighting, camera: @cameras[sighting.camera], direction })
   }
 
@@ -192,7 +188,7 @@ fn Marker.as_position(self, spot: Spot, choice: Choice) -> Location? {
 
   point = try spot.position()
   expected = List.filled_by(@sightings.size, i => {
-    expect_at(@cameras[@sightings[i].camera].project(point), @beams[i])
+    expect_at(@cameras[@sightings[i].camera].project(point), @directions[i])
   })
 
   Verdicts { used, rejected } = judge(@sightings, expected, @options.max_error)
@@ -202,20 +198,33 @@ fn Marker.as_position(self, spot: Spot, choice: Choice) -> Location? {
 
 fn Marker.has_depth(self, used: [Used]) -> Bool {
   proved require every entry in used { 0 <= entry.sighting < @sightings.size }
+  proved require every entry in used { @directions[entry.sighting] is not none }
 
+  claim if result { has_wide_pair(@cameras, @sightings, used, @options) }
+
+  // A beam takes a while to work out, and the first two are usually enough.
   min_sine = @options.min_angle_degrees.to_radians().sin()
-  used.any(a => used.any(b => {
-    @beams[a.sighting] is some(first)
-      and @beams[b.sighting] is some(second)
-      and fix_depth(first, second, min_sine)
-  }))
+  var beams = List<Beam>()
+  for at, entry in used {
+    invariant beams.size == at
+    invariant every i, beam in beams {
+      identical(@directions[used[i].sighting], some(beam.direction))
+    }
+
+    direction = @directions[entry.sighting] else panic("a sighting with no ray isn't used")
+    beam = Beam.of(@cameras[@sightings[entry.sighting].camera], direction, @options.max_error)
+    if beams.any(earlier => fix_depth(earlier, beam, min_sine)) { return true }
+    beams.push(beam)
+  }
+
+  false
 }
 
 // Returns none unless enough views support the spot.
 fn Marker.as_direction(self, spot: Spot, choice: Choice) -> Location? {
   expected = List.filled_by(@sightings.size, i => {
     camera = @cameras[@sightings[i].camera]
-    expect_at(camera.project_direction(spot.seen_from(camera.position)), @beams[i])
+    expect_at(camera.project_direction(spot.seen_from(camera.position)), @directions[i])
   })
 
   Verdicts { used, rejected } = judge(@sightings, expected, @options.max_error)
@@ -228,12 +237,12 @@ fn Marker.as_direction(self, spot: Spot, choice: Choice) -> Location? {
 
 fn Marker.as_unknown(self, choice: Choice) -> Location {
   expected =
-    @beams.map(beam => Expected.nowhere(if beam is none { :no_ray } else { :no_agreement }))
+    @directions.map(each => Expected.nowhere(if each is none { :no_ray } else { :no_agreement }))
   Verdicts { used, rejected } = judge(@sightings, expected, @options.max_error)
   Location { estimate: :unknown, used, rejected, choice }
 }
 
-fn expect_at(pixel: Pixel?, beam: Beam?) -> Expected {
-  if beam is none { return :nowhere(:no_ray) }
+fn expect_at(pixel: Pixel?, direction: Vector?) -> Expected {
+  if direction is none { return :nowhere(:no_ray) }
   :at(pixel else return :nowhere(:out_of_view))
 }

@@ -1,7 +1,7 @@
 import random
 import vectors { vec2, vec3 }
 import ./src/scenes {
-  aimed, any_offset, any_point, any_ring, barrel, origin, pixel_of, sightings_of,
+  aimed, any_offset, any_point, any_ring, barrel, origin, pixel_of, sightings_of, strong_barrel,
 }
 
 fn position_of(found: Location) -> Vector {
@@ -103,6 +103,21 @@ test "noise never gives a star a depth, whatever the least angle" (seed: u32) {
   expect found.estimate is :direction(ray)
     and (ray.direction - star / star.length()).length() < limit * 0.003
   expect found.used.size == 4
+}
+
+test "noise doesn't give a star a depth where the lens squeezes the picture" {
+  // The cameras are turned away from each other, and each sees the star too near its middle. The
+  // lens folds at a slope of 1.054.
+  (slope, noise) = (each(0.6, 0.9, 1.0, 1.02, 1.04), each(1.5, 1.9, 1.999))
+  cameras = [-1.0, 1.0].map(side => {
+    aimed(vec3(-side, 0.0, 0.0), vec3(side * (slope - 1.0), 1.0, 0.0), strong_barrel)
+  })
+
+  var sightings = seen_by(cameras, vec3(0.0, 1e15, 0.0))
+  sightings[0].pixel.x -= noise
+  sightings[1].pixel.x += noise
+  found = locate(cameras, sightings, Options { min_angle_degrees: each(0.0, 1.0) })
+  expect found.estimate is :direction(_)
 }
 
 test "cameras in line with the marker give only a direction" (seed: u32) {

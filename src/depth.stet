@@ -1,24 +1,55 @@
 // Decides whether two rays can say how far away a marker is.
 
+import vectors { vec2 }
 import ./camera { Camera, Vector }
-import ./lens { Pixel }
+
+// A blur is made wider by this fraction, for the ways of turning that aren't walked.
+const allowance = 0.01
 
 // A sighting's ray. `blur` is how many radians it may be off by, given the error limit.
 pub data Beam { origin: Vector, direction: Vector, blur: F64 }
 
-// Returns none if the pixel has no ray.
-pub fn Beam.of(camera: Camera, pixel: Pixel, limit: F64) -> Beam? {
-  claim if result is some(beam) {
-    camera.ray(pixel) is some(ray) and identical(beam.direction, ray.direction)
+// `direction` has a length of 1.
+pub fn Beam.of(camera: Camera, direction: Vector, limit: F64) -> Beam {
+  Beam { origin: camera.position, direction, blur: blur_of(camera, direction, limit) }
+}
+
+// Returns how many radians a direction may turn before its pixel has moved by `limit`, or a little
+// more. The pixels per radian change with the distance from the lens's axis, and fall to 0 where
+// the lens folds, so the rate at the pixel itself isn't enough to go by.
+fn blur_of(camera: Camera, direction: Vector, limit: F64) -> F64 {
+  rate = pixels_per_radian(camera, direction) else return F64.infinity()
+  outward = direction.cross(direction.cross(camera.forward)).normalize() else camera.right
+  out = walk(camera, direction, outward, rate, limit)
+  back = walk(camera, direction, -outward, rate, limit)
+  max(out, back) * (1.0 + allowance)
+}
+
+// Turns a direction one way until its pixel has moved by `limit`, and returns how far it turned.
+// Each step counts at the lower of the rates at its ends. `first_rate` is the one at the start.
+fn walk(camera: Camera, direction: Vector, way: Vector, first_rate: F64, limit: F64) -> F64 {
+  var turned = 0.0, pixels_left = limit, rate = first_rate
+  for _ in 0..100 {
+    step = min(pixels_left / rate, limit / first_rate / 2.0)
+    turned += step
+
+    // The lens's reach ends here, but a ray can still be off along that edge.
+    next_rate = pixels_per_radian(camera, direction + way * turned) else return 2.0 * turned
+    pixels_left -= step * min(rate, next_rate)
+    if pixels_left < limit * allowance / 5.0 { return turned }
+    rate = next_rate
   }
 
-  direction = (try camera.ray(pixel)).direction
+  F64.infinity()
+}
+
+// Returns the fewest pixels that a radian can cover in a direction, or none if that isn't seen.
+fn pixels_per_radian(camera: Camera, direction: Vector) -> F64? {
   seen = try camera.project_with_gradients(direction)
 
-  // The gradients' smaller singular value is the fewest pixels that a radian can cover here.
+  // This is the gradients' smaller singular value.
   (xx, yy, xy) = (seen.of_x.length_squared(), seen.of_y.length_squared(), seen.of_x.dot(seen.of_y))
-  pixels_per_radian = ((xx + yy) / 2.0 - xy.hypot((xx - yy) / 2.0)).sqrt()
-  Beam { origin: camera.position, direction, blur: limit / pixels_per_radian }
+  ((xx + yy) / 2.0 - vec2(xy, (xx - yy) / 2.0).length()).sqrt()
 }
 
 // Two rays and the line between their cameras make a triangle, which gives a depth only if none of

@@ -1,6 +1,8 @@
+import math { tau }
+import random
 import vectors { vec2, vec3 }
 import ./lens { Lens }
-import ./scenes { aimed, origin, pinhole }
+import ./scenes { aimed, any_lens, any_offset, any_point, barrel, origin, pinhole, pixel_of }
 
 // Returns a beam in the floor's plane, that many degrees from the y axis toward x.
 fn beam(x: F64, y: F64, degrees: F64, blur_degrees: F64 = 0.1) -> Beam {
@@ -35,8 +37,40 @@ test "a ray through the other camera gives no depth" {
   expect not is_fixed(beam(0.0, 0.0, 0.0), beam(0.0, 0.0, 30.0))
 }
 
-test "the blur is the limit over the shorter focal length, on the axis" {
+test "the blur is 1% more than the limit over the shorter focal length, on the axis" {
   camera = aimed(vec3(0.0, -1.0, 0.0), origin, Lens { ..pinhole, fy: 500.0 })
-  expect Beam.of(camera, vec2(960.0, 540.0), 2.0) is some(found)
-    and found.blur.is_near(0.004, 1e-12)
+  expect Beam.of(camera, camera.forward, 2.0).blur.is_near(0.00404, 1e-12)
+}
+
+// Returns the widest angle from a direction to the ray of a pixel that's `limit` from its own.
+fn widest_turn(camera: Camera, direction: Vector, limit: F64) -> F64 {
+  pixel = pixel_of(camera, camera.position + direction)
+  var widest = 0.0
+  for i in 0..48 {
+    angle = tau * F64(i) / 48.0
+    other = camera.ray(pixel + vec2(angle.cos(), angle.sin()) * limit) else continue
+    widest = max(widest, direction.cross(other.direction).length().asin())
+  }
+
+  widest
+}
+
+test "the blur covers every ray that's within the limit" (seed: u32) {
+  var rng = random.new(seed)
+  camera = aimed(origin, vec3(0.0, 1.0, 0.0), any_lens(edit rng))
+  limit = each(0.1, 2.0, 20.0)
+  for _ in 0..10 {
+    // Many of these are close to where the lens folds.
+    slope = any_offset(edit rng, min(camera.optics.reach, 2.0) * (0.9999 - rng.float().powi(2)))
+    direction = vec3(slope.x, 1.0, slope.y).normalize_or_zero()
+    expect Beam.of(camera, direction, limit).blur >= widest_turn(camera, direction, limit)
+  }
+}
+
+test "the blur is hardly wider than it has to be, in an ordinary lens" (seed: u32) {
+  var rng = random.new(seed)
+  camera = aimed(origin, vec3(0.0, 1.0, 0.0), each(pinhole, barrel))
+  direction = (camera.forward + any_point(edit rng, 0.5)).normalize_or_zero()
+  limit = each(0.1, 2.0)
+  expect Beam.of(camera, direction, limit).blur < 1.02 * widest_turn(camera, direction, limit)
 }

@@ -1,9 +1,7 @@
 import random
 import ./lens { Lens }
-import ./scenes { aimed, any_point, barrel, origin, pinhole, pixel_of }
+import ./scenes { aimed, any_point, barrel, origin, pinhole, pixel_of, strong_barrel }
 
-// This one folds back before the picture's corners.
-const strong_barrel = Lens { ..pinhole, k1: -0.3 }
 const pincushion = Lens { ..pinhole, cx: 700.0, k1: 0.3, k3: 0.1, p2: 0.01 }
 
 fn looking_north() -> Camera { aimed(origin, vec3(0.0, 1.0, 0.0)) }

@@ -9,7 +9,28 @@ import ./lens { Lens, Pixel }
 
 pub const pinhole = Lens.pinhole(1921, 1081, 1000.0)
 pub const barrel = Lens { ..pinhole, fy: 990.0, k1: -0.25, k2: 0.08, p1: 0.001, p2: -0.002 }
+
+// This one folds back before the picture's corners.
+pub const strong_barrel = Lens { ..pinhole, k1: -0.3 }
+
 pub const origin: Vector = vec3(0.0, 0.0, 0.0)
+
+// Returns a lens with every kind of distortion. Many fold back inside their pictures.
+pub fn any_lens(edit rng: Rng) -> Lens {
+  fx = 400.0 * (10.0).pow(rng.float())
+  Lens {
+    ..pinhole,
+    fx,
+    fy: fx * (0.8 + rng.float() * 0.4),
+    cx: 760.0 + rng.float() * 400.0,
+    cy: 440.0 + rng.float() * 200.0,
+    k1: rng.normal() * 0.3,
+    k2: rng.normal() * 0.1,
+    k3: rng.normal() * 0.03,
+    p1: rng.normal() * 0.003,
+    p2: rng.normal() * 0.003,
+  }
+}
 
 // Returns an upright camera, in a world where z is up.
 pub fn aimed(position: Vector, target: Vector, lens: Lens = pinhole) -> Camera {
