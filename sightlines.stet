@@ -105,7 +105,7 @@ pub fn locate(cameras: [Camera], sightings: [Sighting], options: Options = Optio
   }
 
   claim if succeeds and result.estimate is :position(_) {
-    has_wide_pair(cameras, sightings, result.used, options)
+    has_pair_with_depth(cameras, sightings, result.used, options)
   }
 
   check_input(cameras, sightings, options)
@@ -132,8 +132,8 @@ spec fn supports(cameras: [Camera], sighting: Sighting, point: Vector, error: F6
     and error == (pixel - sighting.pixel).length()
 }
 
-// Two of the used sightings' rays are at least the least angle from parallel.
-spec fn has_wide_pair(
+// Two of the used sightings' rays keep all three rules on depth.
+spec fn has_pair_with_depth(
   cameras: [Camera],
   sightings: [Sighting],
   used: [Used],
@@ -141,11 +141,37 @@ spec fn has_wide_pair(
 ) -> Bool {
   any a in used {
     any b in used {
-      direction_of(cameras, sightings, a.sighting) is some(first)
-        and direction_of(cameras, sightings, b.sighting) is some(second)
-        and first.cross(second).length() >= options.min_angle_degrees.to_radians().sin()
+      beam_of(cameras, sightings, a.sighting, options.max_error) is some(first)
+        and beam_of(cameras, sightings, b.sighting, options.max_error) is some(second)
+        and is_wide(first, second, options.min_angle_degrees)
+        and is_wider_than_blur(first, second)
+        and passes_clear_of(first, second.origin)
+        and passes_clear_of(second, first.origin)
     }
   }
+}
+
+// The rays are at least the least angle from parallel.
+spec fn is_wide(a: Beam, b: Beam, degrees: F64) -> Bool {
+  a.direction.cross(b.direction).length() >= degrees.to_radians().sin()
+}
+
+// The error limit couldn't explain the angle between the rays.
+spec fn is_wider_than_blur(a: Beam, b: Beam) -> Bool {
+  a.direction.cross(b.direction).length() > a.blur + b.blur
+}
+
+// The error limit couldn't put the ray's line through this position.
+spec fn passes_clear_of(beam: Beam, position: Vector) -> Bool {
+  offset = position - beam.origin
+  beam.direction.cross(offset).length() > beam.blur * offset.length()
+}
+
+// A sighting's ray from its own camera, with the blur for the caller's own limit.
+spec fn beam_of(cameras: [Camera], sightings: [Sighting], index: Int, limit: F64) -> Beam? {
+  camera = try cameras.get((try sightings.get(index)).camera)
+  direction = try direction_of(cameras, sightings, index)
+  Beam { origin: camera.position, direction, blur: depth.blur_of(camera, direction, limit) }
 }
 
 spec fn direction_of(cameras: [Camera], sightings: [Sighting], index: Int) -> Vector? {
@@ -184,7 +210,9 @@ fn Marker.sorted_views(self) -> List<View> {
 
 // Returns none unless enough views support the spot's position, and two of them give it a depth.
 fn Marker.as_position(self, spot: Spot, choice: Choice) -> Location? {
-  claim if result is some(found) { has_wide_pair(@cameras, @sightings, found.used, @options) }
+  claim if result is some(found) {
+    has_pair_with_depth(@cameras, @sightings, found.used, @options)
+  }
 
   point = try spot.position()
   expected = List.filled_by(@sightings.size, i => {
@@ -200,7 +228,7 @@ fn Marker.has_depth(self, used: [Used]) -> Bool {
   proved require every entry in used { 0 <= entry.sighting < @sightings.size }
   proved require every entry in used { @directions[entry.sighting] is not none }
 
-  claim if result { has_wide_pair(@cameras, @sightings, used, @options) }
+  claim if result { has_pair_with_depth(@cameras, @sightings, used, @options) }
 
   // A beam takes a while to work out, and the first two are usually enough.
   min_sine = @options.min_angle_degrees.to_radians().sin()
@@ -208,7 +236,7 @@ fn Marker.has_depth(self, used: [Used]) -> Bool {
   for at, entry in used {
     invariant beams.size == at
     invariant every i, beam in beams {
-      identical(@directions[used[i].sighting], some(beam.direction))
+      identical(beam_of(@cameras, @sightings, used[i].sighting, @options.max_error), some(beam))
     }
 
     direction = @directions[entry.sighting] else panic("a sighting with no ray isn't used")

@@ -17,7 +17,7 @@ pub fn Beam.of(camera: Camera, direction: Vector, limit: F64) -> Beam {
 // Returns how many radians a direction may turn before its pixel has moved by `limit`, or a little
 // more. The pixels per radian change with the distance from the lens's axis, and fall to 0 where
 // the lens folds, so the rate at the pixel itself isn't enough to go by.
-fn blur_of(camera: Camera, direction: Vector, limit: F64) -> F64 {
+pub fn blur_of(camera: Camera, direction: Vector, limit: F64) -> F64 {
   rate = pixels_per_radian(camera, direction) else return F64.infinity()
   outward = direction.cross(direction.cross(camera.forward)).normalize() else camera.right
   out = walk(camera, direction, outward, rate, limit)
