@@ -108,6 +108,16 @@ pub fn locate(cameras: [Camera], sightings: [Sighting], options: Options = Optio
     has_pair_with_depth(cameras, sightings, result.used, options)
   }
 
+  claim if succeeds and result.estimate is :direction(ray) {
+    starts_at_lowest_camera(cameras, sightings, result.used, ray)
+  }
+
+  claim if succeeds and result.estimate is :direction(ray) {
+    any place: Spot {
+      leads_to(cameras, sightings, result.used, ray, place, options.max_error)
+    }
+  }
+
   check_input(cameras, sightings, options)
   directions = sightings.map(each => cameras[each.camera].ray(each.pixel)?.direction)
   marker = Marker { cameras, sightings, directions, options }
@@ -130,6 +140,49 @@ spec fn supports(cameras: [Camera], sighting: Sighting, point: Vector, error: F6
     and (point - camera.position).dot(camera.forward) > 0.0
     and camera.project(point) is some(pixel)
     and error == (pixel - sighting.pixel).length()
+}
+
+spec fn starts_at_lowest_camera(
+  cameras: [Camera],
+  sightings: [Sighting],
+  used: [Used],
+  ray: Ray,
+) -> Bool {
+  any entry in used {
+    sightings.get(entry.sighting) is some(lowest)
+      and cameras.get(lowest.camera) is some(camera)
+      and identical(ray.origin, camera.position)
+      and every other in used {
+        sightings.get(other.sighting) is some(sighting) and lowest.camera <= sighting.camera
+      }
+  }
+}
+
+// The ray points at the place, which may be infinitely far away. The place is in front of each
+// used sighting's camera, and appears there with the error that's reported, within the limit.
+spec fn leads_to(
+  cameras: [Camera],
+  sightings: [Sighting],
+  used: [Used],
+  ray: Ray,
+  place: Spot,
+  limit: F64,
+) -> Bool {
+  place.nearness >= 0.0
+    and identical(toward(place, ray.origin).normalize(), some(ray.direction))
+    and every entry in used {
+      sightings.get(entry.sighting) is some(sighting)
+        and cameras.get(sighting.camera) is some(camera)
+        and toward(place, camera.position).dot(camera.forward) > 0.0
+        and camera.project_direction(toward(place, camera.position)) is some(pixel)
+        and entry.error == (pixel - sighting.pixel).length()
+        and entry.error <= limit
+    }
+}
+
+// The way from a position to the place `anchor + direction / nearness`, times the nearness.
+spec fn toward(place: Spot, position: Vector) -> Vector {
+  place.direction + (place.anchor - position) * place.nearness
 }
 
 // Two of the used sightings' rays keep all three rules on depth.
@@ -250,6 +303,14 @@ fn Marker.has_depth(self, used: [Used]) -> Bool {
 
 // Returns none unless enough views support the spot.
 fn Marker.as_direction(self, spot: Spot, choice: Choice) -> Location? {
+  claim if result is some(found) {
+    found.estimate is :direction(ray)
+      and starts_at_lowest_camera(@cameras, @sightings, found.used, ray)
+      and leads_to(@cameras, @sightings, found.used, ray, spot, @options.max_error)
+  }
+
+  // A negative nearness would be a place behind the cameras, which they'd seem to see.
+  if not spot.nearness >= 0.0 { return none }
   expected = List.filled_by(@sightings.size, i => {
     camera = @cameras[@sightings[i].camera]
     expect_at(camera.project_direction(spot.seen_from(camera.position)), @directions[i])
