@@ -6,11 +6,13 @@ must only panic explicitly
 
 import ./src/camera
 import ./src/consensus
-import ./src/depth { Beam, fix_depth }
+import ./src/depth { Beam, fix_depth, keeps_depth_rules }
 import ./src/epipolar
 import ./src/lens
 import ./src/spot { Spot, View }
-import ./src/verdicts { Expected, Verdicts, has_distinct_cameras, judge, lists_each_once }
+import ./src/verdicts {
+  Expected, Verdicts, has_distinct_cameras, is_in_order, is_true_reason, judge, lists_each_once,
+}
 
 pub type Vector = camera.Vector
 pub type Pixel = lens.Pixel
@@ -88,6 +90,7 @@ pub fn locate(cameras: [Camera], sightings: [Sighting], options: Options = Optio
     lists_each_once(result.used, result.rejected, sightings.size)
   }
 
+  claim if succeeds { is_in_order(result.used, result.rejected) }
   claim if succeeds { has_distinct_cameras(result.used, sightings) }
   claim if succeeds {
     if result.estimate is :unknown {
@@ -115,6 +118,21 @@ pub fn locate(cameras: [Camera], sightings: [Sighting], options: Options = Optio
   claim if succeeds and result.estimate is :direction(ray) {
     any place: Spot {
       leads_to(cameras, sightings, result.used, ray, place, options.max_error)
+        and rejects_for_place(cameras, sightings, result, place, options.max_error)
+    }
+  }
+
+  claim if succeeds and result.estimate is :position(point) {
+    rejects_for_point(cameras, sightings, result, point, options.max_error)
+  }
+
+  claim if succeeds and result.estimate is :unknown {
+    every entry in result.rejected {
+      if direction_of(cameras, sightings, entry.sighting) is none {
+        entry.reason is :no_ray
+      } else {
+        entry.reason is :no_agreement
+      }
     }
   }
 
@@ -180,6 +198,46 @@ spec fn leads_to(
     }
 }
 
+// Each rejected sighting has its true reason, given where the point appears.
+spec fn rejects_for_point(
+  cameras: [Camera],
+  sightings: [Sighting],
+  found: Location,
+  point: Vector,
+  limit: F64,
+) -> Bool {
+  every entry in found.rejected {
+    sightings.get(entry.sighting) is some(sighting)
+      and cameras.get(sighting.camera) is some(camera)
+      and if camera.ray(sighting.pixel) is none {
+        entry.reason is :no_ray
+      } else {
+        pixel = camera.project(point)
+        is_true_reason(entry.reason, sighting, pixel, sightings, found.used, limit)
+      }
+  }
+}
+
+// Each rejected sighting has its true reason, given where the place appears.
+spec fn rejects_for_place(
+  cameras: [Camera],
+  sightings: [Sighting],
+  found: Location,
+  place: Spot,
+  limit: F64,
+) -> Bool {
+  every entry in found.rejected {
+    sightings.get(entry.sighting) is some(sighting)
+      and cameras.get(sighting.camera) is some(camera)
+      and if camera.ray(sighting.pixel) is none {
+        entry.reason is :no_ray
+      } else {
+        pixel = camera.project_direction(toward(place, camera.position))
+        is_true_reason(entry.reason, sighting, pixel, sightings, found.used, limit)
+      }
+  }
+}
+
 // The way from a position to the place `anchor + direction / nearness`, times the nearness.
 spec fn toward(place: Spot, position: Vector) -> Vector {
   place.direction + (place.anchor - position) * place.nearness
@@ -196,28 +254,9 @@ spec fn has_pair_with_depth(
     any b in used {
       beam_of(cameras, sightings, a.sighting, options.max_error) is some(first)
         and beam_of(cameras, sightings, b.sighting, options.max_error) is some(second)
-        and is_wide(first, second, options.min_angle_degrees)
-        and is_wider_than_blur(first, second)
-        and passes_clear_of(first, second.origin)
-        and passes_clear_of(second, first.origin)
+        and keeps_depth_rules(first, second, options.min_angle_degrees.to_radians().sin())
     }
   }
-}
-
-// The rays are at least the least angle from parallel.
-spec fn is_wide(a: Beam, b: Beam, degrees: F64) -> Bool {
-  a.direction.cross(b.direction).length() >= degrees.to_radians().sin()
-}
-
-// The error limit couldn't explain the angle between the rays.
-spec fn is_wider_than_blur(a: Beam, b: Beam) -> Bool {
-  a.direction.cross(b.direction).length() > a.blur + b.blur
-}
-
-// The error limit couldn't put the ray's line through this position.
-spec fn passes_clear_of(beam: Beam, position: Vector) -> Bool {
-  offset = position - beam.origin
-  beam.direction.cross(offset).length() > beam.blur * offset.length()
 }
 
 // A sighting's ray from its own camera, with the blur for the caller's own limit.
@@ -244,6 +283,7 @@ fn check_input(cameras: [Camera], sightings: [Sighting], options: Options) fails
 
 // One call's checked input, with the direction of each sighting that has a ray.
 type Marker { cameras: [Camera], sightings: [Sighting], directions: [Vector?], options: Options }
+  claim @options.max_error < F64.infinity()
   claim @directions.size == @sightings.size
   claim every sighting in @sightings { 0 <= sighting.camera < @cameras.size }
   claim every i, each in @directions { identical(each, direction_of(@cameras, @sightings, i)) }
@@ -265,6 +305,11 @@ fn Marker.sorted_views(self) -> List<View> {
 fn Marker.as_position(self, spot: Spot, choice: Choice) -> Location? {
   claim if result is some(found) {
     has_pair_with_depth(@cameras, @sightings, found.used, @options)
+  }
+
+  claim if result is some(found) {
+    found.estimate is :position(point)
+      and rejects_for_point(@cameras, @sightings, found, point, @options.max_error)
   }
 
   point = try spot.position()
@@ -294,6 +339,7 @@ fn Marker.has_depth(self, used: [Used]) -> Bool {
 
     direction = @directions[entry.sighting] else panic("a sighting with no ray isn't used")
     beam = Beam.of(@cameras[@sightings[entry.sighting].camera], direction, @options.max_error)
+    prove identical(beam_of(@cameras, @sightings, entry.sighting, @options.max_error), some(beam))
     if beams.any(earlier => fix_depth(earlier, beam, min_sine)) { return true }
     beams.push(beam)
   }
@@ -307,6 +353,10 @@ fn Marker.as_direction(self, spot: Spot, choice: Choice) -> Location? {
     found.estimate is :direction(ray)
       and starts_at_lowest_camera(@cameras, @sightings, found.used, ray)
       and leads_to(@cameras, @sightings, found.used, ray, spot, @options.max_error)
+  }
+
+  claim if result is some(found) {
+    rejects_for_place(@cameras, @sightings, found, spot, @options.max_error)
   }
 
   // A negative nearness would be a place behind the cameras, which they'd seem to see.

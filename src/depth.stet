@@ -56,6 +56,8 @@ fn pixels_per_radian(camera: Camera, direction: Vector) -> F64? {
 // its corners could be flat. `min_sine` is the sine of the narrowest angle that the rays may cross
 // at. A sine also catches cameras that face each other along one line.
 pub fn fix_depth(a: Beam, b: Beam, min_sine: F64) -> Bool {
+  claim result == keeps_depth_rules(a, b, min_sine)
+
   sine = a.direction.cross(b.direction).length()
   sine >= min_sine and sine > a.blur + b.blur and a.misses(b.origin) and b.misses(a.origin)
 }
@@ -64,4 +66,20 @@ pub fn fix_depth(a: Beam, b: Beam, min_sine: F64) -> Bool {
 fn Beam.misses(self, position: Vector) -> Bool {
   baseline = position - @origin
   @direction.cross(baseline).length() > @blur * baseline.length()
+}
+
+// The rays are at least the least angle from parallel, the error limit couldn't explain the angle
+// between them, and neither could be passing through the other's camera.
+pub spec fn keeps_depth_rules(a: Beam, b: Beam, min_sine: F64) -> Bool {
+  opaque
+
+  a.direction.cross(b.direction).length() >= min_sine
+    and a.direction.cross(b.direction).length() > a.blur + b.blur
+    and passes_clear_of(a, b.origin)
+    and passes_clear_of(b, a.origin)
+}
+
+spec fn passes_clear_of(beam: Beam, position: Vector) -> Bool {
+  offset = position - beam.origin
+  beam.direction.cross(offset).length() > beam.blur * offset.length()
 }

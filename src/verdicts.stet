@@ -40,9 +40,36 @@ pub spec fn has_distinct_cameras(used: [Used], sightings: [Sighting]) -> Bool {
   }
 }
 
+pub spec fn is_in_order(used: [Used], rejected: [Rejected]) -> Bool {
+  (every i in 1..used.size { used[i - 1].sighting < used[i].sighting })
+    and every i in 1..rejected.size { rejected[i - 1].sighting < rejected[i].sighting }
+}
+
+// The reason is the true one for a sighting that has a ray, if the answer appears at `pixel` in its
+// camera. So one that's within the limit only gives way to one that's at least as close.
+pub spec fn is_true_reason(
+  reason: Reason,
+  sighting: Sighting,
+  pixel: Pixel?,
+  sightings: [Sighting],
+  used: [Used],
+  limit: F64,
+) -> Bool {
+  seen_at = pixel else return reason is :out_of_view
+  error = (seen_at - sighting.pixel).length()
+  if not error <= limit {
+    return reason is :too_far(reported) and identical(reported, error)
+  }
+
+  reason is :outdone and any entry in used {
+    sightings.get(entry.sighting)?.camera == sighting.camera and entry.error <= error
+  }
+}
+
 // Uses each camera's closest sighting if it's within the limit, and rejects the rest.
 pub fn judge(sightings: [Sighting], expected: [Expected], limit: F64) -> Verdicts {
   require expected.size == sightings.size
+  proved require limit < F64.infinity()
 
   claim lists_each_once(result.used, result.rejected, sightings.size)
   claim has_distinct_cameras(result.used, sightings)
@@ -53,6 +80,21 @@ pub fn judge(sightings: [Sighting], expected: [Expected], limit: F64) -> Verdict
       and entry.error <= limit
   }
 
+  claim is_in_order(result.used, result.rejected)
+  claim every entry in result.rejected {
+    0 <= entry.sighting < sightings.size and match expected[entry.sighting] {
+      :nowhere(reason) => identical(entry.reason, reason)
+      :at(pixel) => is_true_reason(
+        entry.reason,
+        sightings[entry.sighting],
+        pixel,
+        sightings,
+        result.used,
+        limit,
+      )
+    }
+  }
+
   closest = closest_by_camera(sightings, expected)
   var used = List<Used>(), rejected = List<Rejected>()
   for i, sighting in sightings {
@@ -60,6 +102,24 @@ pub fn judge(sightings: [Sighting], expected: [Expected], limit: F64) -> Verdict
     invariant lists_each_once(used, rejected, i)
     invariant every entry in used { entry.sighting < i }
     invariant every entry in rejected { entry.sighting < i }
+    invariant is_in_order(used, rejected)
+
+    // A sighting is only outdone by its camera's closest, which is used once the loop gets to it.
+    invariant every entry in rejected {
+      0 <= entry.sighting and match expected[entry.sighting] {
+        :nowhere(reason) => identical(entry.reason, reason)
+        :at(_) => if error_at(sightings, expected, entry.sighting) <= limit {
+          entry.reason is :outdone
+        } else {
+          entry.reason is :too_far(error)
+            and identical(error, error_at(sightings, expected, entry.sighting))
+        }
+      }
+    }
+
+    invariant every _, best in closest {
+      if best.sighting < i and best.error <= limit { used.has(best) }
+    }
 
     match expected[i] {
       :nowhere(reason) => rejected.push(Rejected { sighting: i, reason })
@@ -82,6 +142,19 @@ pub fn judge(sightings: [Sighting], expected: [Expected], limit: F64) -> Verdict
 fn closest_by_camera(sightings: [Sighting], expected: [Expected]) -> Map<Int, Used> {
   require expected.size == sightings.size
 
+  claim every camera, best in result {
+    0 <= best.sighting < sightings.size
+      and sightings[best.sighting].camera == camera
+      and expected[best.sighting] is :at(_)
+      and best.error == error_at(sightings, expected, best.sighting)
+  }
+
+  claim every i, sighting in sightings {
+    if error_at(sightings, expected, i) < F64.infinity() {
+      result.get(sighting.camera) is some(best) and best.error <= error_at(sightings, expected, i)
+    }
+  }
+
   var closest = Map<Int, Used>()
   for i, sighting in sightings {
     :at(pixel) = expected[i] else continue
@@ -92,4 +165,10 @@ fn closest_by_camera(sightings: [Sighting], expected: [Expected]) -> Map<Int, Us
   }
 
   closest
+}
+
+spec fn error_at(sightings: [Sighting], expected: [Expected], index: Int) -> F64 {
+  sighting = sightings.get(index) else return F64.infinity()
+  some(:at(pixel)) = expected.get(index) else return F64.infinity()
+  (pixel - sighting.pixel).length()
 }
