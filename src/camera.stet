@@ -36,6 +36,9 @@ pub CameraError is Shown {
 // `orientation` turns the camera's axes (x right, y down, z forward) into the world's.
 pub fn Camera.new(position: Vector, orientation: Quat<F64>, lens: Lens) -> Camera
     fails CameraError {
+  claim if succeeds { identical(result.optics.lens, lens) }
+  claim if succeeds { identical(result.position, position) }
+
   turn = orientation.normalize() else fail CameraError.bad_orientation
   if not position.is_finite() { fail CameraError.bad_position }
   optics = Optics.of(lens) else fail CameraError.bad_lens
@@ -47,6 +50,8 @@ pub fn Camera.new(position: Vector, orientation: Quat<F64>, lens: Lens) -> Camer
 // `rotation.rotate(p) + translation` in the camera's axes.
 pub fn Camera.from_extrinsics(rotation: Quat<F64>, translation: Vector, lens: Lens) -> Camera
     fails CameraError {
+  claim if succeeds { identical(result.optics.lens, lens) }
+
   orientation = (rotation.normalize() else fail CameraError.bad_orientation).inverse()
   Camera.new(-orientation.rotate(translation), orientation, lens)
 }
@@ -55,6 +60,9 @@ pub fn Camera.from_extrinsics(rotation: Quat<F64>, translation: Vector, lens: Le
 // target is at the camera, or straight above or below it.
 pub fn Camera.looking_at(position: Vector, target: Vector, up: Vector, lens: Lens) -> Camera
     fails CameraError {
+  claim if succeeds { identical(result.optics.lens, lens) }
+  claim if succeeds { identical(result.position, position) }
+
   if not position.is_finite() { fail CameraError.bad_position }
   orientation = aim(target - position, up) else fail CameraError.bad_orientation
   Camera.new(position, orientation, lens)

@@ -1,4 +1,5 @@
 import random
+import ./reference { Calibration, any_mild_lens, picture_of }
 import ./scenes { aimed, any_point, any_ring, origin, pinhole, pixel_of }
 
 const up: Vector = vec3(0.0, 0.0, 1.0)
@@ -25,6 +26,50 @@ test "extrinsics map the world into the camera's axes" {
   rotation = Quat.from_rotation_vector(up * (90.0).to_radians())
   camera = Camera.from_extrinsics(rotation, vec3(1.0, 2.0, 10.0), pinhole)
   expect (pixel_of(camera, vec3(1.0, 0.0, 0.0)) - vec2(1060.0, 840.0)).length() < 1e-9
+}
+
+test "a camera gives OpenCV's pixels and rays, however it was made" (seed: u32) {
+  var rng = random.new(seed)
+  lens = any_mild_lens(edit rng)
+  known = Calibration {
+    rotation: any_point(edit rng, 3.0),
+    translation: any_point(edit rng, 5.0),
+    lens,
+  }
+
+  position = known.position()
+  (ahead, above) = (known.to_world(vec3(0.0, 0.0, 2.0)), known.to_world(vec3(0.0, -3.0, 1.0)))
+  camera = each(
+    known.camera(),
+    Camera.new(position, Quat.from_rotation_vector(-known.rotation), lens),
+    Camera.looking_at(position, ahead, above - position, lens),
+  )
+
+  for _ in 0..10 {
+    local = vec3(0.0, 0.0, 4.0) + any_point(edit rng, 1.5)
+    (point, pixel) = (known.to_world(local), picture_of(local, lens))
+    expect (pixel_of(camera, point) - pixel).length() < 1e-9
+    expect camera.project_direction(point - position) is some(seen)
+      and (seen - pixel).length() < 1e-9
+    expect camera.ray(pixel) is some(ray) and (ray.at(local.length()) - point).length() < 1e-9
+    expect camera.project(known.to_world(-local)) is none
+  }
+}
+
+test "a pose and a lens give the pixel that was worked out by hand" {
+  // The quarter turn and the translation take the point to (2, -1, 4). The rest of the sum is in
+  // lens.tests.
+  plain = Lens { width: 1920, height: 1080, fx: 1000.0, fy: 900.0, cx: 950.0, cy: 530.0 }
+  lens = Lens { ..plain, k1: -0.2, k2: 0.05, k3: 0.01, p1: 0.001, p2: -0.002 }
+  known = Calibration {
+    rotation: up * (90.0).to_radians(),
+    translation: vec3(5.0, -2.0, 1.0),
+    lens,
+  }
+
+  (point, expected) = (vec3(1.0, 3.0, 3.0), vec2(1419.468994140625, 318.738952636719))
+  expect (pixel_of(known.camera(), point) - expected).length() < 1e-9
+  expect (picture_of(known.to_local(point), lens) - expected).length() < 1e-9
 }
 
 test "an orientation that isn't of unit length doesn't scale the picture" {
