@@ -33,8 +33,9 @@ fn walk(camera: Camera, direction: Vector, way: Vector, first_rate: F64, limit: 
     step = min(pixels_left / rate, limit / first_rate / 2.0)
     turned += step
 
-    // The lens's reach ends here, but a ray can still be off along that edge.
-    next_rate = pixels_per_radian(camera, direction + way * turned) else return 2.0 * turned
+    // The lens's reach may end here. A ray can then be off along that edge too, by about two whole
+    // steps, and the walk has taken at least one.
+    next_rate = pixels_per_radian(camera, direction + way * turned) else return 3.0 * turned
     pixels_left -= step * min(rate, next_rate)
     if pixels_left < limit * allowance / 5.0 { return turned }
     rate = next_rate

@@ -55,16 +55,23 @@ fn widest_turn(camera: Camera, direction: Vector, limit: F64) -> F64 {
   widest
 }
 
-test "the blur covers every ray that's within the limit" (seed: u32) {
+fn expect_blur_to_cover(seed: u32, limit: F64) {
   var rng = random.new(seed)
   camera = aimed(origin, vec3(0.0, 1.0, 0.0), any_lens(edit rng))
-  limit = each(0.1, 2.0, 20.0)
   for _ in 0..10 {
     // Many of these are close to where the lens folds.
     slope = any_offset(edit rng, min(camera.optics.reach, 2.0) * (0.9999 - rng.float().powi(2)))
     direction = vec3(slope.x, 1.0, slope.y).normalize_or_zero()
     expect Beam.of(camera, direction, limit).blur >= widest_turn(camera, direction, limit)
   }
+}
+
+test "the blur covers every ray that's within the limit" (seed: u32) {
+  expect_blur_to_cover(seed, each(0.1, 2.0, 20.0))
+}
+
+test "the blur covers a ray that's off along the edge of the lens's reach" {
+  expect_blur_to_cover(2644029958, 20.0)
 }
 
 test "the blur is hardly wider than it has to be, in an ordinary lens" (seed: u32) {

@@ -1,0 +1,138 @@
+// A slow model of the search, which tries every set of sightings. It has its own projection, from
+// reference.tests, and its own solver, so it shares no mistake with the package. Keep it that way.
+// It's for mild lenses, and markers within 40 degrees of each camera's axis.
+
+import vectors { Vec3, vec3 }
+import ./camera { Vector }
+import ./reference { Calibration, picture_of, rotate }
+import ./spot { Sighting }
+
+// `members` are indexes into the sightings, in order.
+pub data AgreeingSet { members: List<Int>, squared_error: F64 }
+
+// Returns each of the largest sets that agree, if they have at least `min_views` cameras.
+pub fn largest_sets(
+  rig: [Calibration],
+  sightings: [Sighting],
+  limit: F64,
+  min_views: Int,
+) -> List<AgreeingSet> {
+  indexes = List.filled_by(sightings.size, i => i)
+  subsets =
+    List.filled_by((2).pow(sightings.size), mask => indexes.filter(i => ((mask >> i) & 1) == 1))
+  for size in reverse min_views..rig.size + 1 {
+    var found = List<AgreeingSet>()
+    for members in subsets {
+      chosen = members.map(i => sightings[i])
+      if chosen.size != size or Set.of(chosen.map(each => each.camera)).size != size { continue }
+      squared_error = least_error(rig, chosen, limit) else continue
+      found.push(AgreeingSet { members, squared_error })
+    }
+
+    if not found.is_empty() { return found }
+  }
+
+  []
+}
+
+// A place, as the first camera sees it. x and y are its slope, and z is 1 over its depth, so that a
+// place that's infinitely far away is included.
+type Place = Vec3<F64>
+
+// A sighting, and the first camera's axes and position in the axes of the sighting's own camera.
+data Witness { sighting: Sighting, calibration: Calibration, axes: List<Vector>, first: Vector }
+
+fn Witness.of(sighting: Sighting, calibration: Calibration, first: Calibration) -> Witness {
+  axes = units.map(axis => rotate(rotate(axis, -first.rotation), calibration.rotation))
+  Witness { sighting, calibration, axes, first: calibration.to_local(first.position()) }
+}
+
+const units: List<Vector> = [vec3(1.0, 0.0, 0.0), vec3(0.0, 1.0, 0.0), vec3(0.0, 0.0, 1.0)]
+
+// Returns the way to a place in this camera's axes, with no particular length.
+fn Witness.toward(self, place: Place) -> Vector {
+  @axes[0] * place.x + @axes[1] * place.y + @axes[2] + @first * place.z
+}
+
+fn Witness.error(self, place: Place) -> F64 {
+  (picture_of(@toward(place), @calibration.lens) - @sighting.pixel).length()
+}
+
+// This is over 0 for a place that's behind the camera, or far to its side.
+fn Witness.out_of_view(self, place: Place) -> F64 {
+  local = @toward(place)
+  local.xy().length() - local.z
+}
+
+// This is over 0 for a place that's over the limit. The factor of depth makes it convex.
+fn Witness.excess(self, place: Place, limit: F64) -> F64 {
+  (@error(place) - limit) * @toward(place).z
+}
+
+// Returns the least squared error of any place that's within the limit of every sighting, or none
+// if there's no such place. This is the ellipsoid method. Each step rules out half of a region that
+// holds the answer: the half where a rule is more broken, or else where the error is greater.
+fn least_error(rig: [Calibration], sightings: [Sighting], limit: F64) -> F64? {
+  witnesses = sightings.map(each => Witness.of(each, rig[each.camera], rig[sightings[0].camera]))
+  var region = Ellipsoid {
+    center: vec3(0.0, 0.0, 0.1),
+    axes: [units[0] * 2.0, units[1] * 2.0, units[2] * 1e3],
+  }
+
+  var least: F64? = none
+  for _ in 0..450 {
+    place = region.center
+    rise = if place.z < 0.0 {
+      -units[2]
+    } else if witnesses.first_where(each => each.out_of_view(place) > 0.0) is some(witness) {
+      gradient(place, near => witness.out_of_view(near))
+    } else if witnesses.first_where(each => each.error(place) > limit) is some(witness) {
+      slope = gradient(place, near => witness.excess(near, limit))
+
+      // No part of the region is within this limit.
+      if witness.excess(place, limit) > 2.0 * region.spread(slope).length() { break }
+      slope
+    } else {
+      least = min(least else F64.infinity(), squared_error_at(witnesses, place))
+      gradient(place, near => squared_error_at(witnesses, near))
+    }
+
+    region = region.without(rise) else break
+  }
+
+  least
+}
+
+fn squared_error_at(witnesses: [Witness], place: Place) -> F64 {
+  var total = 0.0
+  for witness in witnesses { total += witness.error(place).powi(2) }
+  total
+}
+
+fn gradient(place: Place, f: fn(Place) -> F64) -> Vector {
+  var found = vec3(0.0, 0.0, 0.0)
+  for axis in units {
+    found += axis * ((f(place + axis * 1e-8) - f(place - axis * 1e-8)) / 2e-8)
+  }
+
+  found
+}
+
+// The unit ball, stretched onto three axes.
+data Ellipsoid { center: Place, axes: List<Vector> }
+
+// Returns how much a function with this gradient rises along each axis.
+fn Ellipsoid.spread(self, rise: Vector) -> Vector {
+  vec3(@axes[0].dot(rise), @axes[1].dot(rise), @axes[2].dot(rise))
+}
+
+// Returns the least ellipsoid that holds the half that's away from `rise`.
+fn Ellipsoid.without(self, rise: Vector) -> Ellipsoid? {
+  way = try @spread(rise).normalize()
+  pole = @axes[0] * way.x + @axes[1] * way.y + @axes[2] * way.z
+  axes = List.filled_by(3, i => {
+    (@axes[i] - pole * (way.dot(units[i]) * (1.0 - (0.5).sqrt()))) * (9.0 / 8.0).sqrt()
+  })
+
+  Ellipsoid { center: @center - pole / 4.0, axes }
+}

@@ -1,0 +1,89 @@
+// Compares `locate` with the slow model that tries every set of sightings.
+
+import random { Rng }
+import sightlines { Location, Options, Sighting, locate }
+import vectors { vec3 }
+import /src/reference { Calibration, any_mild_lens, picture_of, rotate }
+import /src/scenes { any_offset, any_point }
+import /src/slow_search { largest_sets }
+
+// Returns five cameras that are about `gap` radians apart on an arc, and see the origin.
+fn any_arc(edit rng: Rng, gap: F64) -> List<Calibration> {
+  List.filled_by(5, i => {
+    angle = gap * (F64(i) - 2.0 + rng.float() / 2.0)
+    position = vec3(angle.sin(), 0.0, -angle.cos()) * 6.0 + any_point(edit rng, 2.0 * gap)
+    rotation = vec3(0.0, angle, 0.0) + any_point(edit rng, 0.15)
+    Calibration {
+      rotation,
+      translation: -rotate(position, rotation),
+      lens: any_mild_lens(edit rng),
+    }
+  })
+}
+
+// The noise is up to six times the limit, so many sets only just agree or disagree. Two cameras
+// have two candidates, and the order is random.
+fn any_sightings(edit rng: Rng, rig: [Calibration], limit: F64) -> List<Sighting> {
+  (point, noise) = (any_point(edit rng, 0.5), limit * (0.5 + rng.float() * 5.5))
+  var sightings = [0, 1, 2, 3, 4, rng.below(5), rng.below(5)].map(camera => {
+    exact = picture_of(rig[camera].to_local(point), rig[camera].lens)
+    Sighting { camera, pixel: exact + any_offset(edit rng, noise * rng.float().sqrt()) }
+  })
+
+  rng.shuffle(edit sightings)
+  sightings
+}
+
+fn expect_best_set(found: Location, rig: [Calibration], sightings: [Sighting], options: Options) {
+  possible = largest_sets(rig, sightings, options.max_error, options.min_views)
+  if possible.is_empty() {
+    expect found.estimate is :unknown and found.choice == :clear
+    return
+  }
+
+  // Sets that only agree within 0.002% of the limit may go either way, as NOTES.md says.
+  sure = largest_sets(rig, sightings, options.max_error * (1.0 - 2e-5), options.min_views)
+  if sure.map(set => set.members) != possible.map(set => set.members) { return }
+
+  used = found.used.map(entry => entry.sighting)
+  kept = possible.first_where(set => set.members == used) else panic("{used} isn't in {possible}")
+  expect found.choice == if possible.size == 1 { :clear } else { :tied }
+
+  var total = 0.0
+  for entry in found.used { total += entry.error.powi(2) }
+  slack = 1e-4 * options.max_error.powi(2)
+  expect total >= kept.squared_error - slack
+  expect sure.all(set => total <= set.squared_error + slack)
+}
+
+// The limit is from 0.02 to 10 pixels.
+fn any_options(edit rng: Rng) -> Options {
+  Options { max_error: 0.02 * (500.0).pow(rng.float()), min_views: rng.between(2, 4) }
+}
+
+test "a position is the best fit of the largest set that agrees" (seed: u32) {
+  var rng = random.new(seed)
+  (rig, options) = (any_arc(edit rng, 0.5), any_options(edit rng))
+  sightings = any_sightings(edit rng, rig, options.max_error)
+  found = locate(rig.map(each => each.camera()), sightings, options)
+  expect found.estimate is not :direction(_)
+  expect_best_set(found, rig, sightings, options)
+  if found.estimate is :position(point) {
+    for entry in found.used {
+      Sighting { camera, pixel } = sightings[entry.sighting]
+      local = rig[camera].to_local(point)
+      expect local.z > 0.0
+      expect (picture_of(local, rig[camera].lens) - pixel).length().is_near(entry.error, 1e-9)
+    }
+  }
+}
+
+test "a direction is the best fit of the largest set that agrees" (seed: u32) {
+  var rng = random.new(seed)
+  rig = any_arc(edit rng, 0.002)
+  options = Options { ..any_options(edit rng), min_angle_degrees: 15.0 }
+  sightings = any_sightings(edit rng, rig, options.max_error)
+  found = locate(rig.map(each => each.camera()), sightings, options)
+  expect found.estimate is not :position(_)
+  expect_best_set(found, rig, sightings, options)
+}
