@@ -19,6 +19,7 @@
 - Two rays give no depth if one passes through the other's camera, to within the error limit.
 - A direction is a ray from the lowest-numbered camera that's used.
 - One sighting alone gives no estimate, and is rejected. `Camera.ray` gives its direction.
+- An unknown estimate is `:clear` if no set of `min_views` cameras agrees. Ties between smaller sets aren't reported.
 - A sighting may be outside its picture. The picture's size only crops search lines.
 - A lens reaches only as far from its axis as its distortion goes without folding back. Nothing beyond that is seen.
 - Views that could only agree within 0.002% of the error limit may be taken to disagree.

@@ -1,7 +1,9 @@
 import random
 import vectors { vec2, vec3 }
+import extra/space { Quat }
 import ./src/scenes {
-  aimed, any_offset, any_point, any_ring, barrel, origin, pixel_of, sightings_of, strong_barrel,
+  aimed, any_offset, any_point, any_ring, barrel, origin, pinhole, pixel_of, sightings_of,
+  strong_barrel,
 }
 
 fn position_of(found: Location) -> Vector {
@@ -48,6 +50,27 @@ test "each kind of bad sighting is rejected with its reason" {
   expect position_of(found).length() < 1e-9
   expect used_of(found) == [0, 1, 2, 3]
   expect found.rejected.map(entry => entry.reason) == [:no_ray, :out_of_view, :outdone]
+}
+
+test "a sighting with no ray is told apart, whatever the estimate" {
+  (count, distance) = each((1, 9.0), (2, 9.0), (2, 200.0))
+  blank = Sighting { camera: 1, pixel: vec2(F64.nan(), 0.0) }
+  found = locate(stereo(), [blank] + seen_by(stereo(), vec3(0.0, distance, 0.0))[..count])
+  expect found.rejected[0] == Rejected { sighting: 0, reason: :no_ray }
+}
+
+test "a sighting that's just over my limit doesn't move the answer" {
+  // The last camera is off by 5 times the limit, which the default limit may well allow.
+  (limit, distance) = (each(0.001, 0.1, 2.0, 10.0), each(9.0, 900.0))
+  cameras = [0.0, 1.0, 2.0, 3.0].map(x => aimed(vec3(x, 0.0, 0.0), vec3(x, 1.0, 0.0)))
+  marker = vec3(0.0, distance, 0.0)
+  var sightings = seen_by(cameras, marker)
+  sightings[3].pixel.y += 5.0 * limit
+  found = locate(cameras, sightings, Options { max_error: limit })
+  expect (found.estimate is :direction(_)) == (distance > 100.0)
+  expect used_of(found) == [0, 1, 2]
+  expect found.used.all(entry => entry.error < 1e-9)
+  expect found.rejected[0].reason is :too_far(error) and error.is_near(5.0 * limit, 1e-9)
 }
 
 test "too few views give nothing" {
@@ -147,6 +170,35 @@ test "the order of the sightings doesn't matter" (seed: u32) {
   expect locate(cameras, sightings).estimate == first.estimate
 }
 
+test "the order of a camera's candidates doesn't matter, even if the trials run out" (seed: u32) {
+  var rng = random.new(seed)
+  (cameras, point) = (any_ring(edit rng, 4), any_point(edit rng, 1.0))
+  var sightings = [0, 1, 2].flat_map(_ => sightings_of(edit rng, cameras, point, 4.0))
+  options = Options { max_trials: each(0, 10, 20_000) }
+  first = locate(cameras, sightings, options)
+  kept = used_of(first).map(i => sightings[i])
+
+  rng.shuffle(edit sightings)
+  second = locate(cameras, sightings, options)
+  expect second.estimate == first.estimate
+  expect second.choice == first.choice
+  expect used_of(second).all(i => kept.has(sightings[i]))
+}
+
+test "of two candidates that are exactly as good, the order doesn't pick one" {
+  // The candidates are mirror images, in x or in y, and either agrees with the first camera.
+  (baseline, offset) =
+    each((vec3(1.0, 0.0, 0.0), vec2(0.0, 1.0)), (vec3(0.0, 1.0, 0.0), vec2(1.0, 0.0)))
+  lens = Lens { ..pinhole, cx: 0.0, cy: 0.0 }
+  cameras = [origin, baseline].map(position => Camera.new(position, Quat.identity(), lens))
+  [anchor, exact] = seen_by(cameras, vec3(0.0, 0.0, 4.0)) else panic("there are two")
+  [a, b] = [offset, -offset].map(shift => Sighting { ..exact, pixel: exact.pixel + shift })
+    else panic("there are two")
+  found = locate(cameras, [anchor, a, b])
+  expect found.choice == :tied
+  expect position_of(found) == position_of(locate(cameras, [anchor, b, a]))
+}
+
 type CameraIndex = Int where 0 <= it <= 3
 
 test "any pixels at all get an answer" (pixels: [(CameraIndex, F64, F64)]) {
@@ -180,6 +232,34 @@ test "a tie is reported, and goes to the set with less error" {
   found = locate(stereo(), seen_by(stereo(), far) + [decoy])
   expect (position_of(found) - far).length() < 1e-9
   expect found.choice == :tied
+}
+
+test "a tie on a direction is reported too" {
+  sightings = seen_by(stereo(), vec3(0.0, 200.0, 0.0))
+  decoy = Sighting { camera: 1, pixel: pixel_of(stereo()[1], vec3(0.0, 90.0, 0.09)) }
+  expect locate(stereo(), sightings).choice == :clear
+
+  found = locate(stereo(), [decoy] + sightings)
+  expect found.estimate is :direction(_)
+  expect used_of(found) == [1, 2]
+  expect found.choice == :tied
+}
+
+test "a direction says so if the trials ran out" {
+  sightings = seen_by(stereo(), vec3(0.0, 200.0, 0.0))
+  stray = Sighting { camera: 1, pixel: vec2(100.0, 100.0) }
+  found = locate(stereo(), sightings + [stray], Options { max_trials: 0 })
+  expect found.estimate is :direction(_)
+  expect found.choice == :unfinished
+}
+
+test "an unknown estimate is only clear if the search finished" {
+  var sightings = seen_by(room(), origin)
+  sightings[2].pixel += vec2(30.0, 30.0)
+  (max_trials, choice) = each((0, Choice.unfinished), (20_000, Choice.clear))
+  found = locate(room(), sightings, Options { min_views: 4, max_trials })
+  expect found.estimate is :unknown
+  expect found.choice == choice
 }
 
 test "a search that runs out of trials says so, and keeps what the pairs found" {
