@@ -31,7 +31,7 @@ pub fn trace_ray(ray: Ray, camera: Camera) -> SearchLine {
   (near, far) = visible_slopes(ray, camera) else return SearchLine { segments: [] }
   var segments = List<Segment>()
   add_chords(edit segments, camera.optics, near, far, 16)
-  SearchLine { segments: segments.filter_map(segment => crop(segment, camera.optics)) }
+  SearchLine { segments }
 }
 
 // Returns the ends of the part of the ray that's in front of the camera and within the picture's
@@ -72,33 +72,42 @@ fn within_circle(a: Slope, b: Slope, radius: F64) -> (Slope, Slope)? {
   if start <= end { (a + way * start, a + way * end) } else { none }
 }
 
-// Follows the distorted line with straight pieces, by halving it at most `halvings` times. Each
-// halving cuts the gap to a quarter, so 16 are enough for a bend of millions of pixels.
+// Follows the distorted line across the picture with straight pieces, by halving it at most
+// `halvings` times. Each halving cuts the gap to a quarter, so 16 are enough for a bend of
+// millions of pixels.
 fn add_chords(edit segments: List<Segment>, optics: Optics, a: Slope, b: Slope, halvings: u8) {
   decreases halvings
 
   chord = Segment { from: optics.pixel(a), to: optics.pixel(b) }
-  is_close = every i in 1..8 {
-    chord.distance(optics.pixel(a.mix(b, F64(i) / 8.0))) <= tolerance
+  var gap = 0.0
+  for i in 1..8 {
+    gap = max(gap, chord.distance(optics.pixel(a.mix(b, F64(i) / 8.0))))
+    if gap > tolerance { break }
   }
 
-  if is_close or halvings == 0 { return segments.push(chord) }
+  if gap <= tolerance or halvings == 0 {
+    // The curve may be in the picture where its chord is just outside. Between the places that
+    // were checked, the gap can be a little wider.
+    if crop(chord, optics, gap * 1.25) is some(segment) { segments.push(segment) }
+    return
+  }
+
   middle = a.mix(b, 0.5)
   add_chords(edit segments, optics, a, middle, halvings - 1)
   add_chords(edit segments, optics, middle, b, halvings - 1)
 }
 
-// Returns the part of a segment that's in the picture.
-fn crop(segment: Segment, optics: Optics) -> Segment? {
+// Returns the part of a segment that's within `margin` pixels of the picture, moved into it.
+fn crop(segment: Segment, optics: Optics, margin: F64) -> Segment? {
   (low, high) = optics.lens.corners()
+  (least, most) = (low - vec2(margin, margin), high + vec2(margin, margin))
   Segment { from, to } = segment
   var span = Span {}
   for axis in 0..2 {
-    span = try span.where_positive((from - low).component(axis), (to - low).component(axis))
-    span = try span.where_positive((high - from).component(axis), (high - to).component(axis))
+    span = try span.where_positive((from - least).component(axis), (to - least).component(axis))
+    span = try span.where_positive((most - from).component(axis), (most - to).component(axis))
   }
 
-  // Rounding could leave an end just outside.
   Segment {
     from: from.mix(to, span.start).max(low).min(high),
     to: from.mix(to, span.end).max(low).min(high),
