@@ -77,6 +77,7 @@ test "too few views give nothing" {
   count = each(0..=4)
   found = locate(room(), seen_by(room(), origin)[..count], Options { min_views: 3 })
   expect (found.estimate is :unknown) == (count < 3)
+  expect found.choice == :clear
   expect found.rejected.count(entry => entry.reason is :no_agreement)
     == if count < 3 { count } else { 0 }
 }
@@ -268,6 +269,44 @@ test "a search that runs out of trials says so, and keeps what the pairs found" 
   found = locate(room(), sightings, Options { max_trials: each(0, 1) })
   expect used_of(found) == [0, 1, 3]
   expect found.choice == :unfinished
+}
+
+test "the default trials are enough for twelve cameras with three candidates each" {
+  var rng = random.new(each(1, 2, 3))
+  cameras = any_ring(edit rng, 12)
+  sightings = [0, 1, 2].flat_map(_ => sightings_of(edit rng, cameras, origin, 6.0))
+  expect locate(cameras, sightings, Options { max_trials: 500 }).choice == :unfinished
+  expect locate(cameras, sightings).choice != :unfinished
+}
+
+test "a search that runs out of trials keeps the largest set that it found" {
+  var rng = random.new(1), gains = 0
+  for _ in 0..20 {
+    cameras = any_ring(edit rng, 10)
+    sightings = sightings_of(edit rng, cameras, origin, 4.0)
+    from_pairs = locate(cameras, sightings, Options { max_trials: 0 })
+    found = locate(cameras, sightings, Options { max_trials: 60 })
+    expect found.used.size >= from_pairs.used.size
+    if found.choice is :unfinished and found.used.size > from_pairs.used.size { gains += 1 }
+  }
+
+  expect gains > 0
+}
+
+test "a marker may be 50,000 times nearer to one camera than to another" {
+  cameras = [vec3(1e-4, 0.0, 0.0), vec3(0.0, 5.0, 0.0)].map(position => aimed(position, origin))
+  found = locate(cameras, seen_by(cameras, origin), Options { max_error: 0.001 })
+  expect position_of(found).length() < 1e-9
+}
+
+test "a marker that's seen right where a lens folds still gets a depth from a wide angle" {
+  slope = each(1.03, 1.04, 1.05)
+  cameras = [
+    aimed(vec3(0.0, -5.0, 0.0), vec3(5.0 * slope, 0.0, 0.0), strong_barrel),
+    aimed(vec3(5.0, 0.0, 0.0), origin),
+  ]
+
+  expect position_of(locate(cameras, seen_by(cameras, origin))).length() < 1e-9
 }
 
 // Returns cameras that see the origin anywhere in their pictures, through wide or long lenses, from

@@ -21,6 +21,16 @@ test "a point far to the side isn't folded back into the picture" {
   expect camera.project(vec3(2.0, 0.0, 1.0)) is none
 }
 
+test "a lens with no distortion sees almost to a right angle" {
+  camera = Camera.new(origin, Quat.identity(), pinhole)
+  expect camera.project(vec3(1e5, 0.0, 1.0)) == vec2(1e8 + 960.0, 540.0)
+}
+
+test "a camera may look almost straight down" {
+  camera = Camera.looking_at(vec3(0.0, -1e-6, 10.0), origin, up, pinhole)
+  expect (pixel_of(camera, vec3(1.0, 2.0, 0.0)) - vec2(1060.0, 340.0)).length() < 1e-3
+}
+
 test "extrinsics map the world into the camera's axes" {
   // A quarter turn about z takes (1, 0, 0) to (0, 1, 0), so the point ends up at (1, 3, 10).
   rotation = Quat.from_rotation_vector(up * (90.0).to_radians())

@@ -78,3 +78,18 @@ test "the search picks what trying every subset does" (seed: u32) {
   expect winners.all(set => set.squared_error >= best.squared_error - 1e-3)
   expect choice == if winners.size == 1 { :clear } else { :tied }
 }
+
+test "a tie isn't forgotten when the best set comes up again" {
+  var rng = random.new(1)
+  cameras = any_ring(edit rng, 3)
+  views = views_of(cameras, sightings_of(edit rng, cameras, origin, 0.0))
+  [best, other] = [0, 1].map(i => {
+    Fit { views: views[i..i + 2], spot: first_guess(views), squared_error: F64(i) }
+  }) else panic("there are two")
+
+  var search = Search { best, limit: 2.0, min_views: 2, trials_left: 0 }
+  search.offer(other)
+  search.offer(best)
+  expect search.is_tied
+  expect members(search.best) == members(best)
+}

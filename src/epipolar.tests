@@ -75,3 +75,14 @@ test "the line is in the picture, and only where the ray is" (seed: u32) {
     }
   }
 }
+
+test "a curved line's segments join up, from near to far" {
+  ray = Ray { origin: vec3(-2.0, 4.0, 1.5), direction: vec3(1.0, 1.0, 0.5) }
+  camera = aimed(origin, vec3(0.0, 1.0, 0.0), Lens { ..pinhole, k1: -0.25, k2: 0.08 })
+  segments = trace_ray(ray, camera).segments
+  expect segments.size > 10
+  expect (segments[0].from - pixel_of(camera, ray.origin)).length() < 1e-6
+  for i in 1..segments.size {
+    expect (segments[i].from - segments[i - 1].to).length() < 1e-6
+  }
+}
