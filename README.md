@@ -65,18 +65,22 @@ Conventions are OpenCV's. A camera's x is to the right, y is down and z is forwa
 On one core, bench/main.stet measured 4 µs for a marker with 8 good views. With a fifth of the sightings mismatched, it was 50 µs for 8 views, 0.5 ms for 30, 5 ms for 100 and 0.5 s for 1,000. The time grows with the square of the sightings, and up to the cube if many are near the error limit. By 1,000 views the default trials often run out.
 
 ## What's proved
-These hold for every call of `locate`. The error limit, the least angle and the number of views are checked on every call, against the answer itself. What's proved is that no answer gets past those checks, whatever the search does.
+These hold for every call of `locate`. The error limit, the rules on depth and the number of views are checked on every call, against the answer itself. What's proved is that no answer gets past those checks, whatever the search does.
 - A position is in front of every camera that supports it. In each, the error that's reported is the distance from the sighting to `camera.project(position)`, and is within the limit.
-- Every sighting is listed exactly once, as used or rejected.
-- A position is only given if two of the used sightings' rays, by `camera.ray`, are at least the least angle from parallel.
+- A direction's ray starts at the lowest-numbered camera that's used. It points at a place, perhaps infinitely far away, that's in front of every supporting camera and appears there with the reported error, within the limit.
+- A position is only given if two of the used sightings' rays, by `camera.ray`, keep three rules. They're at least the least angle from parallel, they cross at more than their two blurs together, and each misses the other's camera by more than its blur. A ray's blur is the angle that the error limit allows it.
 - A position or a direction has at least `min_views` sightings, each from a different camera. An unknown estimate uses none.
+- Every sighting is listed exactly once, as used or rejected, and both lists are in the caller's order.
+- Each rejected sighting has its true reason. One that has a ray and is within the limit of the answer is only rejected if its camera has a used one that's at least as close.
 - The call fails exactly when an option is out of range or a sighting names a camera that isn't there.
 
-No index or integer sum in the package can fail.
+A camera keeps the lens values that it's given, and also the position, if it's given one. No index or integer sum in the package can fail.
+
+The proofs stop in three places. They take `project`, `project_direction`, `ray` and the camera's axes as they are. They take the size of a blur as it is. And they don't say that a marker is ever found, since an answer of `:unknown` could keep them all.
 
 ## What's only tested
-- That `project` and `ray` match the lens's formula and undo each other.
-- That a marker is found at all, that the set of views is the largest, and that ties are noticed. The search is compared with trying every subset, and with known markers in awkward rigs.
-- That the point has the least error, and that a direction fits its sightings.
-- That noise within the limit doesn't give a depth to a marker that's infinitely far away.
-- The reasons for rejections, and search lines, which stay within 0.05 pixels of the true curve.
+- That a camera's pixels and rays are those of OpenCV's model, however it was made. They're compared with a separate writing of that model and with a sum done by hand, but not with OpenCV itself.
+- That a marker is found, that its set of views is the largest, that it has the least error, and that ties are reported. For both positions and directions, `locate` is compared with a model that tries every set of sightings by its own projection and solver. That's for five cameras with mild lenses, seven sightings, and limits from 0.02 to 10 pixels. Larger and more awkward rigs are tested with known markers.
+- That rays which can give a depth do give a position, that a search which runs out of trials says so, and that the order of the sightings doesn't change the estimate.
+- That a blur covers every ray within the error limit, so that noise doesn't give a depth to a marker that's infinitely far away. That's for limits up to 20 pixels, in lenses that may fold inside their pictures.
+- That a marker on a ray is within 0.05 pixels of the search line, out to the picture's edges and corners, and that the line only goes where the ray does.
