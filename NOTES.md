@@ -15,7 +15,7 @@
 
 ## Other rules
 - Rays that point at each other along one line are parallel too.
-- What the error limit could explain is taken 1% wide, and wider still within a few pixels of where a lens folds.
+- What the error limit could explain is taken 1% wide, and wider still near where a lens folds.
 - Two rays give no depth if one passes through the other's camera, to within the error limit.
 - A direction is a ray from the lowest-numbered camera that's used.
 - One sighting alone gives no estimate, and is rejected. `Camera.ray` gives its direction.
