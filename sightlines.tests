@@ -309,6 +309,22 @@ test "a marker that's seen right where a lens folds still gets a depth from a wi
   expect position_of(locate(cameras, seen_by(cameras, origin))).length() < 1e-9
 }
 
+test "two noisy views agree, though one is near where its lens folds" {
+  (slope, other, noise) =
+    each((1.04, vec3(6.0, 0.0, 1.0), vec2(0.0, 1.5)), (1.03, vec3(3.0, 6.0, 0.0), vec2(-0.5, 1.5)))
+  cameras = [
+    aimed(vec3(0.0, -5.0, 0.0), vec3(5.0 * slope, 0.0, 0.0), strong_barrel),
+    aimed(other, origin),
+  ]
+
+  var sightings = seen_by(cameras, origin)
+  sightings[0].pixel += noise
+  sightings[1].pixel.y -= 1.5
+  found = locate(cameras, sightings)
+  expect used_of(found) == [0, 1]
+  expect position_of(found).length() < 0.2
+}
+
 // Returns cameras that see the origin anywhere in their pictures, through wide or long lenses, from
 // distances that differ by up to 1,000 times. They may be all around it, or almost on one line.
 fn any_awkward_rig(edit rng: random.Rng) -> List<Camera> {
