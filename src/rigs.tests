@@ -1,0 +1,60 @@
+// Rigs that are drawn around a known marker. Every sighting is within the limit of that marker, so
+// they all agree, whatever the package makes of them.
+
+import math { tau }
+import random { Rng }
+import vectors { vec3 }
+import extra/space { Quat }
+import ./camera { Camera, Vector }
+import ./lens { Lens }
+import ./scenes { any_lens, any_offset, origin, pixel_of }
+import ./spot { Sighting }
+
+pub data Style {
+  limit: F64 = 2.0,
+  // Each camera is from 1 to this far from the marker.
+  farthest: F64 = 3.0,
+  // The marker is at least this share of the way from each lens's axis to the end of its reach.
+  off_axis: F64 = 0.0,
+}
+
+// `true_error` is the sum of the sightings' squared errors at the marker.
+pub data Rig { cameras: List<Camera>, sightings: List<Sighting>, true_error: F64 }
+
+pub fn any_rig(edit rng: Rng, style: Style) -> Rig {
+  var rig = Rig { cameras: [], sightings: [], true_error: 0.0 }
+  count = rng.between(2, 6)
+  while rig.cameras.size < count {
+    camera = any_camera(edit rng, style)
+    noise = any_offset(edit rng, style.limit * 0.999 * rng.float().sqrt())
+    pixel = pixel_of(camera, origin) + noise
+    if camera.ray(pixel) is none { continue }  // The noise took it past the fold.
+    rig.sightings.push(Sighting { camera: rig.cameras.size, pixel })
+    rig.cameras.push(camera)
+    rig.true_error += noise.length_squared()
+  }
+
+  rig
+}
+
+fn any_camera(edit rng: Rng, style: Style) -> Camera {
+  lens = any_lens(edit rng)
+
+  // A lens that doesn't fold is used up to 63 degrees from its axis.
+  reach = min(placed(origin, Quat.identity(), lens).optics.reach, 2.0)
+  share = style.off_axis + (0.9999 - style.off_axis) * rng.float()
+  local = Vector.of(any_offset(edit rng, reach * share), 1.0)
+
+  way = any_direction(edit rng)
+  aim = Quat.rotation_between(local, way) else panic("both have a length")
+  roll = Quat.from_rotation_vector(way * (tau * rng.float()))
+  placed(-way * style.farthest.pow(rng.float()), roll.times(aim), lens)
+}
+
+fn any_direction(edit rng: Rng) -> Vector {
+  vec3(rng.normal(), rng.normal(), rng.normal()).normalize() else panic("it has a length")
+}
+
+fn placed(position: Vector, orientation: Quat<F64>, lens: Lens) -> Camera {
+  Camera.new(position, orientation, lens) catch e { panic("{e}") }
+}

@@ -1,0 +1,24 @@
+// No sighting of a real marker is lost, and a position fits at least as well as the marker does.
+
+import random
+import sightlines { Options, locate }
+import /src/rigs { Style, any_rig }
+
+fn expect_every_view(seed: u32, style: Style) {
+  var rng = random.new(seed)
+  for _ in 0..10 {
+    rig = any_rig(edit rng, style)
+    found = locate(rig.cameras, rig.sightings, Options { max_error: style.limit })
+    expect found.used.size == rig.cameras.size
+    if found.estimate is :position(_) {
+      var total = 0.0
+      for entry in found.used { total += entry.error.powi(2) }
+      expect total <= rig.true_error
+    }
+  }
+}
+
+test "every view is kept, wherever the marker is in each lens's reach" (seed: u32) {
+  (limit, off_axis) = (each(0.1, 2.0, 20.0), each(0.0, 0.98))
+  expect_every_view(seed, Style { limit, off_axis, farthest: 30.0 })
+}
