@@ -90,9 +90,14 @@ pub fn Camera.project_direction(self, direction: Vector) -> Pixel? {
 }
 
 fn Camera.slope(self, direction: Vector) -> Slope? {
+  slope = try @slope_ahead(direction)
+  if @optics.covers(slope) { slope } else { none }
+}
+
+// Returns the slope of any direction that's in front of the camera, even past the lens's reach.
+internal fn Camera.slope_ahead(self, direction: Vector) -> Slope? {
   local = @to_local(direction)
-  slope = local.xy() / local.z
-  if local.z > 0.0 and @optics.covers(slope) { slope } else { none }
+  if local.z > 0.0 { local.xy() / local.z } else { none }
 }
 
 // Returns a direction in the camera's own axes.
@@ -108,19 +113,30 @@ pub fn Camera.ray(self, pixel: Pixel) -> Ray? {
   Ray { origin: @position, direction }
 }
 
-// A pixel, with the gradients of its x and y with respect to the direction that it was seen in.
-internal data Projection { pixel: Pixel, of_x: Vector, of_y: Vector }
+// A pixel and its overshoot of the lens's rim, with the gradients of its x, its y and the overshoot
+// with respect to the direction that it was seen in.
+internal data Projection {
+  pixel: Pixel,
+  overshoot: F64,
+  of_x: Vector,
+  of_y: Vector,
+  of_overshoot: Vector,
+}
 
-// Like `project_direction`, but also says how the pixel moves as the direction does.
+// Like `project_direction`, but says how the pixel moves as the direction does, and carries on past
+// the lens's reach.
 internal fn Camera.project_with_gradients(self, direction: Vector) -> Projection? {
-  slope = try @slope(direction)
+  slope = try @slope_ahead(direction)
   depth = direction.dot(@forward)
   across = (@right - @forward * slope.x) / depth
   downward = (@down - @forward * slope.y) / depth
   (of_x, of_y) = @optics.gradients(slope)
+  (overshoot, of_overshoot) = @optics.overshoot(slope)
   Projection {
     pixel: @optics.pixel(slope),
+    overshoot,
     of_x: across * of_x.x + downward * of_x.y,
     of_y: across * of_y.x + downward * of_y.y,
+    of_overshoot: across * of_overshoot.x + downward * of_overshoot.y,
   }
 }

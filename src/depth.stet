@@ -47,6 +47,7 @@ fn walk(camera: Camera, direction: Vector, way: Vector, first_rate: F64, limit: 
 // Returns the fewest pixels that a radian can cover in a direction, or none if that isn't seen.
 fn pixels_per_radian(camera: Camera, direction: Vector) -> F64? {
   seen = try camera.project_with_gradients(direction)
+  if seen.overshoot > 0.0 { return none }
 
   // This is the gradients' smaller singular value.
   (xx, yy, xy) = (seen.of_x.length_squared(), seen.of_y.length_squared(), seen.of_x.dot(seen.of_y))

@@ -2,7 +2,7 @@
 
 import vectors { Vec3, vec3 }
 import ./camera { Vector }
-import ./spot { Spot, View, squared_error }
+import ./spot { Miss, Spot, View, is_seen, squared_error }
 
 // A fit aims this fraction inside the limit, since a penalty never quite stops an error at its
 // wall.
@@ -53,22 +53,35 @@ fn is_within(views: [View], spot: Spot, limit: F64) -> Bool {
 }
 
 // An error costs `pull` times its square, plus `stiffness` times the square of its excess over
-// `wall`.
-data Penalty { wall: F64, pull: F64, stiffness: F64 }
+// `wall`. An overshoot of a lens's rim costs `rim_stiffness` times its square.
+data Penalty { wall: F64, pull: F64, stiffness: F64, rim_stiffness: F64 = 1.0 }
 
 fn Penalty.cost(self, views: [View], spot: Spot) -> F64 {
   var total = 0.0
   for view in views {
-    error = view.error(spot)
-    if not error.is_finite() { return F64.infinity() }
+    Miss { error, overshoot } = view.miss(spot) else return F64.infinity()
     total += @pull * error.powi(2) + @stiffness * max(error - @wall, 0.0).powi(2)
+    total += @rim_stiffness * overshoot.powi(2)
   }
 
   total
 }
 
-// Lowers the cost by Gauss-Newton steps. Returns none if one of the cameras can't see `start`.
+// Lowers the cost, and returns a spot that every camera sees, or none if it finds none. A spot
+// could only creep along a stiff rim, so the rims start soft, and stiffen while one is overshot too
+// far.
 fn descend(views: [View], start: Spot, penalty: Penalty) -> Spot? {
+  var spot = start
+  for rim_stiffness in [1.0, 1e2, 1e4, 1e6, 1e8] {
+    spot = try gauss_newton(views, spot, Penalty { ..penalty, rim_stiffness })
+    if is_seen(views, spot) { return spot }
+  }
+
+  none
+}
+
+// Steps for as long as that lowers the cost. Returns none if `start` is behind one of the cameras.
+fn gauss_newton(views: [View], start: Spot, penalty: Penalty) -> Spot? {
   var spot = start, cost = penalty.cost(views, start)
   if not cost.is_finite() { return none }
   for _ in 0..100 {
@@ -112,8 +125,13 @@ fn newton_step(views: [View], spot: Spot, penalty: Penalty) -> Step? {
     seen = try view.camera.project_with_gradients(spot.seen_from(view.camera.position))
     baseline = spot.anchor - view.camera.position
     span = max(span, baseline.max_abs_component())
-    of_x = vec3(seen.of_x.dot(first), seen.of_x.dot(second), seen.of_x.dot(baseline))
-    of_y = vec3(seen.of_y.dot(first), seen.of_y.dot(second), seen.of_y.dot(baseline))
+    moves = Moves { first, second, baseline }
+    if seen.overshoot > 0.0 {
+      push = -penalty.rim_stiffness * seen.overshoot
+      equations.add(moves.rate(seen.of_overshoot), push, penalty.rim_stiffness)
+    }
+
+    (of_x, of_y) = (moves.rate(seen.of_x), moves.rate(seen.of_y))
     miss = view.sighting.pixel - seen.pixel
     error = miss.length()
     if error <= penalty.wall {
@@ -138,6 +156,14 @@ fn newton_step(views: [View], spot: Spot, penalty: Penalty) -> Step? {
 
 // The unknowns of a step: x and y turn the spot's direction, and z adds to its nearness.
 type Change = Vec3<F64>
+
+// How each of the unknowns moves the direction that one camera sees the spot in.
+data Moves { first: Vector, second: Vector, baseline: Vector }
+
+// Turns a gradient with respect to that direction into one with respect to the unknowns.
+fn Moves.rate(self, gradient: Vector) -> Change {
+  vec3(gradient.dot(@first), gradient.dot(@second), gradient.dot(@baseline))
+}
 
 // The normal equations of a least-squares problem: a symmetric matrix's rows, and the right side.
 type Equations {

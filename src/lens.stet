@@ -7,6 +7,9 @@ import vectors { Vec2, vec2 }
 pub type Pixel = Vec2<F64>
 pub type Slope = Vec2<F64>
 
+// A lens's rim is this fraction inside its reach.
+const rim_gap = 1e-5
+
 // The picture's size, the focal lengths and the center are in pixels. k1, k2 and k3 are the radial
 // distortion, and p1 and p2 the tangential.
 pub data Lens {
@@ -95,7 +98,16 @@ fn magnification_rate(lens: Lens, square: F64) -> F64 {
 
 pub fn Optics.covers(self, slope: Slope) -> Bool { slope.length_squared() <= @reach * @reach }
 
-// Returns the pixel for a slope that the lens covers.
+// Returns how far a slope is past the rim, in pixels before distortion, and the gradient of that. A
+// fit can follow this back inside or along the rim, where the bare end of the reach would trap it.
+pub fn Optics.overshoot(self, slope: Slope) -> (F64, Vec2<F64>) {
+  rim = @reach * (1.0 - rim_gap)
+  if slope.length_squared() <= rim * rim { return (0.0, vec2(0.0, 0.0)) }
+  length = slope.length()
+  ((length - rim) * @lens.fx, slope * (@lens.fx / length))
+}
+
+// Returns a slope's pixel. Nothing really appears there unless the lens covers the slope.
 pub fn Optics.pixel(self, slope: Slope) -> Pixel {
   (x, y, square) = (slope.x, slope.y, slope.length_squared())
   radial = magnification(@lens, square)

@@ -16,6 +16,16 @@ pub fn View.error(self, spot: Spot) -> F64 {
   (pixel - @sighting.pixel).length()
 }
 
+// A view's error, and its overshoot of the lens's rim, which are both in pixels.
+pub data Miss { error: F64, overshoot: F64 }
+
+// Like `error`, but carries on past the lens's reach. Returns none if the spot isn't in front.
+pub fn View.miss(self, spot: Spot) -> Miss? {
+  slope = try @camera.slope_ahead(spot.seen_from(@camera.position))
+  (overshoot, _) = @camera.optics.overshoot(slope)
+  Miss { error: (@camera.optics.pixel(slope) - @sighting.pixel).length(), overshoot }
+}
+
 // The place `anchor + direction / nearness`. Unlike a plain position, this stays well behaved as
 // rays become parallel, and a nearness of 0 is a place that's infinitely far away. The nearness is
 // never negative, and the direction has a length of 1.
@@ -53,7 +63,21 @@ pub fn first_guess(views: [View]) -> Spot {
 
   // Rays that are almost parallel can cross anywhere, even behind their cameras.
   (crossed, ahead) = (crossing(along, views), ahead_of_all(along, views))
-  if squared_error(views, crossed) < squared_error(views, ahead) { crossed } else { ahead }
+  if squared_miss(views, crossed) < squared_miss(views, ahead) { crossed } else { ahead }
+}
+
+fn squared_miss(views: [View], spot: Spot) -> F64 {
+  var total = 0.0
+  for view in views {
+    miss = view.miss(spot) else return F64.infinity()
+    total += miss.error.powi(2) + miss.overshoot.powi(2)
+  }
+
+  total
+}
+
+pub fn is_seen(views: [View], spot: Spot) -> Bool {
+  views.all(view => view.camera.project_direction(spot.seen_from(view.camera.position)) is not none)
 }
 
 pub fn squared_error(views: [View], spot: Spot) -> F64 {

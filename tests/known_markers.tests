@@ -22,3 +22,7 @@ test "every view is kept, wherever the marker is in each lens's reach" (seed: u3
   (limit, off_axis) = (each(0.1, 2.0, 20.0), each(0.0, 0.98))
   expect_every_view(seed, Style { limit, off_axis, farthest: 30.0 })
 }
+
+test "a rig that once stalled the fit at a lens's rim" {
+  expect_every_view(2486889390, Style { limit: 20.0, off_axis: 0.98, farthest: 30.0 })
+}
