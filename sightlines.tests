@@ -299,6 +299,20 @@ test "a marker may be 50,000 times nearer to one camera than to another" {
   expect position_of(found).length() < 1e-9
 }
 
+test "a marker that's close to one camera agrees with a noisy view from far away" {
+  // The far camera's ray passes just behind the near one, which is a meter from the marker.
+  cameras = [
+    aimed(vec3(0.0, -1.0, 0.0), origin),
+    aimed(vec3(2000.0, -100.0, 0.0), vec3(0.0, -600.0, 0.0)),
+  ]
+
+  var sightings = seen_by(cameras, origin)
+  sightings[1].pixel.x -= 1.5
+  found = locate(cameras, sightings)
+  expect used_of(found) == [0, 1]
+  expect found.estimate is :direction(ray) and ray.at(1.0).length() < 0.002
+}
+
 test "a marker that's seen right where a lens folds still gets a depth from a wide angle" {
   slope = each(1.03, 1.04, 1.05)
   cameras = [
