@@ -26,3 +26,8 @@ test "every view is kept, wherever the marker is in each lens's reach" (seed: u3
 test "a rig that once stalled the fit at a lens's rim" {
   expect_every_view(2486889390, Style { limit: 20.0, off_axis: 0.98, farthest: 30.0 })
 }
+
+test "every view is kept, though some cameras are far nearer than others" (seed: u32) {
+  (limit, farthest) = each((2.0, 30_000.0), (20.0, 3_000.0))
+  expect_every_view(seed, Style { limit, farthest })
+}
