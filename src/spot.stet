@@ -63,7 +63,30 @@ pub fn first_guess(views: [View]) -> Spot {
 
   // Rays that are almost parallel can cross anywhere, even behind their cameras.
   (crossed, ahead) = (crossing(along, views), ahead_of_all(along, views))
-  if squared_miss(views, crossed) < squared_miss(views, ahead) { crossed } else { ahead }
+  guess = if squared_miss(views, crossed) < squared_miss(views, ahead) { crossed } else { ahead }
+  if is_seen(views, guess) { guess } else { best_depth(guess, views) }
+}
+
+// Tries other depths on a spot's ray, from the distance of the farthest camera to 1/65,536 of that.
+// If one camera is far closer to the marker than another, the far one's noise can put the crossing
+// anywhere on the ray, even where the far camera can't see it.
+fn best_depth(guess: Spot, views: [View]) -> Spot {
+  var span = 0.0
+  for view in views {
+    span = max(span, (view.camera.position - guess.anchor).length())
+  }
+
+  var best = guess, least = squared_miss(views, guess)
+  for i in 0..=8 {
+    spot = Spot { ..guess, nearness: (4.0).powi(i) / span }
+    miss = squared_miss(views, spot)
+    if miss < least {
+      best = spot
+      least = miss
+    }
+  }
+
+  best
 }
 
 fn squared_miss(views: [View], spot: Spot) -> F64 {
