@@ -222,6 +222,18 @@ test "every good view is kept, even when each is almost at the limit" (seed: u32
   expect found.choice == :clear
 }
 
+test "cameras in line keep views that are almost at the limit" {
+  places = [vec3(-20.0, 0.002, 0.0), vec3(-50.0, 0.001, 0.0), vec3(-10.0, 0.001, 0.0)]
+  cameras = places.map(place => aimed(place, origin))
+  noise = vec2((0.75).sqrt(), 0.5) * 1.998
+  var sightings = seen_by(cameras, origin)
+  for i, edit sighting in sightings {
+    sighting.pixel += if i == 1 { noise } else { -noise }
+  }
+
+  expect used_of(locate(cameras, sightings)) == [0, 1, 2]
+}
+
 test "a tie is reported, and goes to the set with less error" {
   // The second camera has two candidates, at different depths on the first one's ray.
   (near, far) = (vec3(0.0, 4.0, 0.0), vec3(0.0, 9.0, 0.0))

@@ -79,6 +79,12 @@ test "a compromise keeps a view that least squares would leave over the limit" {
   expect views[0].error(found).is_near(1.6, 1e-4)
 }
 
+test "a compromise is found under a tiny limit too" {
+  (cameras, sightings) = row_with_drop(1.8e-6)
+  views = views_of(cameras, sightings)
+  expect fit(views, first_guess(views), 1e-6) is not none
+}
+
 test "views disagree just when no compromise is within the limit" {
   drop = each(3.999, 4.001, 50.0)
   (cameras, sightings) = row_with_drop(drop)
