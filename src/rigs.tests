@@ -7,7 +7,7 @@ import vectors { vec3 }
 import extra/space { Quat }
 import ./camera { Camera, Vector }
 import ./lens { Lens }
-import ./scenes { any_lens, any_offset, origin, pixel_of }
+import ./scenes { any_lens, any_offset, any_point, origin, pixel_of }
 import ./spot { Sighting }
 
 pub data Style {
@@ -16,6 +16,10 @@ pub data Style {
   farthest: F64 = 3.0,
   // The marker is at least this share of the way from each lens's axis to the end of its reach.
   off_axis: F64 = 0.0,
+  // The cameras are almost on one line through the marker, on either side of it.
+  is_in_line: Bool = false,
+  // Every sighting is almost at the limit, so that the views only just agree.
+  is_at_limit: Bool = false,
 }
 
 // `true_error` is the sum of the sightings' squared errors at the marker.
@@ -26,7 +30,8 @@ pub fn any_rig(edit rng: Rng, style: Style) -> Rig {
   count = rng.between(2, 6)
   while rig.cameras.size < count {
     camera = any_camera(edit rng, style)
-    noise = any_offset(edit rng, style.limit * 0.999 * rng.float().sqrt())
+    share = if style.is_at_limit { 1.0 } else { rng.float().sqrt() }
+    noise = any_offset(edit rng, style.limit * 0.999 * share)
     pixel = pixel_of(camera, origin) + noise
     if camera.ray(pixel) is none { continue }  // The noise took it past the fold.
     rig.sightings.push(Sighting { camera: rig.cameras.size, pixel })
@@ -45,7 +50,7 @@ fn any_camera(edit rng: Rng, style: Style) -> Camera {
   share = style.off_axis + (0.9999 - style.off_axis) * rng.float()
   local = Vector.of(any_offset(edit rng, reach * share), 1.0)
 
-  way = any_direction(edit rng)
+  way = if style.is_in_line { any_near_x_axis(edit rng) } else { any_direction(edit rng) }
   aim = Quat.rotation_between(local, way) else panic("both have a length")
   roll = Quat.from_rotation_vector(way * (tau * rng.float()))
   placed(-way * style.farthest.pow(rng.float()), roll.times(aim), lens)
@@ -53,6 +58,12 @@ fn any_camera(edit rng: Rng, style: Style) -> Camera {
 
 fn any_direction(edit rng: Rng) -> Vector {
   vec3(rng.normal(), rng.normal(), rng.normal()).normalize() else panic("it has a length")
+}
+
+fn any_near_x_axis(edit rng: Rng) -> Vector {
+  side = vec3(if rng.chance(0.8) { 1.0 } else { -1.0 }, 0.0, 0.0)
+  off_line = any_point(edit rng, (10.0).pow(-2.0 - 3.0 * rng.float()))
+  (side + off_line).normalize() else panic("it has a length")
 }
 
 fn placed(position: Vector, orientation: Quat<F64>, lens: Lens) -> Camera {

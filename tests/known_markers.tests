@@ -31,3 +31,8 @@ test "every view is kept, though some cameras are far nearer than others" (seed:
   (limit, farthest) = each((2.0, 30_000.0), (20.0, 3_000.0))
   expect_every_view(seed, Style { limit, farthest })
 }
+
+test "views that only just agree are kept, in line or not, and under any limit" (seed: u32) {
+  (limit, is_in_line) = (each(2.0, 1e-3, 1e-6), each(true, false))
+  expect_every_view(seed, Style { limit, is_in_line, is_at_limit: true, farthest: 1_000.0 })
+}
