@@ -31,14 +31,7 @@ pub fn fit(take views: List<View>, start: Spot, limit: F64) -> Fit? {
 // Plain least squares can leave one view over the limit, where another spot would suit them all.
 // `start` is the least-squares spot.
 fn compromise(views: [View], start: Spot, wall: F64, limit: F64) -> Spot? {
-  // No move from there lowers every error. This settles most pairs with a mismatch.
-  if views.all(view => view.error(start) > limit) { return none }
-
-  // Otherwise it's decided by the excesses alone. Each view allows a convex cone, so that
-  // cost has no false minimum, which a mix with the squared errors does have.
-  inside = try descend(views, start, Penalty { wall, pull: 0.0, stiffness: 1.0 })
-  if not is_within(views, inside, limit) { return none }
-
+  inside = try move_within(views, start, limit)
   var spot = inside
   for stiffness in [1e1, 1e3, 1e5, 1e7, 1e9] {
     spot = descend(views, spot, Penalty { wall, pull: 1.0, stiffness }) else break
@@ -46,6 +39,27 @@ fn compromise(views: [View], start: Spot, wall: F64, limit: F64) -> Spot? {
   }
 
   inside
+}
+
+// Moves the least-squares spot to any place that's within the limit, or returns none if there's no
+// such place. Only the excesses over a wall count here. Each view allows a convex cone, so that
+// cost has no false minimum, which a mix with the squared errors does have.
+//
+// The wall rises toward the limit in stages. Right at the limit, a view that's just inside it has
+// no say in a step and then blocks it, so the spot would creep.
+fn move_within(views: [View], start: Spot, limit: F64) -> Spot? {
+  var spot = start, wall = 0.0
+  for gap in [1e-1, 1e-2, 1e-3, 1e-4, margin] {
+    // No move from here lowers every error that's over the wall, so if those are all over the limit
+    // too, the views disagree. The first pass settles most pairs with a mismatch.
+    if not views.any(view => wall < view.error(spot) <= limit) { return none }
+
+    wall = limit * (1.0 - gap)
+    spot = try descend(views, spot, Penalty { wall, pull: 0.0, stiffness: 1.0 })
+    if is_within(views, spot, limit) { return spot }
+  }
+
+  none
 }
 
 fn is_within(views: [View], spot: Spot, limit: F64) -> Bool {
@@ -84,10 +98,11 @@ fn descend(views: [View], start: Spot, penalty: Penalty) -> Spot? {
 fn gauss_newton(views: [View], start: Spot, penalty: Penalty) -> Spot? {
   var spot = start, cost = penalty.cost(views, start)
   if not cost.is_finite() { return none }
-  for _ in 0..100 {
+  negligible = (min(penalty.wall, 1.0) * 1e-10).powi(2)
+  for _ in 0..1_000 {
     spot = spot.anchored_nearby(views)
     step = try newton_step(views, spot, penalty)
-    if not step.gain > cost * 1e-12 + 1e-20 { break }
+    if not step.gain > cost * 1e-12 + negligible { break }
     (next, next_cost) = line_search(views, spot, penalty, step, cost) else break
     spot = next
     cost = next_cost

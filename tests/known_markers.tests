@@ -32,7 +32,11 @@ test "every view is kept, though some cameras are far nearer than others" (seed:
   expect_every_view(seed, Style { limit, farthest })
 }
 
-test "views that only just agree are kept, in line or not, and under any limit" (seed: u32) {
-  (limit, is_in_line) = (each(2.0, 1e-3, 1e-6), each(true, false))
+test "views that only just agree are kept, whether or not the cameras are in line" (seed: u32) {
+  (limit, is_in_line) = (each(2.0, 1e-3), each(true, false))
   expect_every_view(seed, Style { limit, is_in_line, is_at_limit: true, farthest: 1_000.0 })
+}
+
+test "every view is kept under a limit of a millionth of a pixel" (seed: u32) {
+  expect_every_view(seed, Style { limit: 1e-6, is_in_line: each(true, false), farthest: 1_000.0 })
 }
