@@ -59,12 +59,22 @@ fn nearest(views: [View], spot: Spot) -> read View {
 pub fn first_guess(views: [View]) -> Spot {
   // The closer a camera is to the marker, the less its ray can miss by.
   first = views.first() else panic("there's a view")
-  along = nearest(views, crossing(first, views))
+  guess = guess_along(nearest(views, crossing(first, views)), views)
+  if is_seen(views, guess) { return guess }
 
+  // The crossing may also have been too rough to tell which camera is the closest.
+  other = guess_along(nearest(views, guess), views)
+  better_of(best_depth(guess, views), best_depth(other, views), views)
+}
+
+fn guess_along(along: View, views: [View]) -> Spot {
   // Rays that are almost parallel can cross anywhere, even behind their cameras.
-  (crossed, ahead) = (crossing(along, views), ahead_of_all(along, views))
-  guess = if squared_miss(views, crossed) < squared_miss(views, ahead) { crossed } else { ahead }
-  if is_seen(views, guess) { guess } else { best_depth(guess, views) }
+  better_of(ahead_of_all(along, views), crossing(along, views), views)
+}
+
+// A tie goes to `a`.
+fn better_of(a: Spot, b: Spot, views: [View]) -> Spot {
+  if squared_miss(views, b) < squared_miss(views, a) { b } else { a }
 }
 
 // Tries other depths on a spot's ray, from the distance of the farthest camera to 1/65,536 of that.

@@ -40,3 +40,9 @@ test "views that only just agree are kept, whether or not the cameras are in lin
 test "every view is kept under a limit of a millionth of a pixel" (seed: u32) {
   expect_every_view(seed, Style { limit: 1e-6, is_in_line: each(true, false), farthest: 1_000.0 })
 }
+
+test "a rig whose first guess was once on the ray of a far camera" {
+  var rng = random.new(4215)
+  rig = any_rig(edit rng, Style { is_in_line: true, is_at_limit: true, farthest: 1_000.0 })
+  expect locate(rig.cameras, rig.sightings).used.size == rig.cameras.size
+}
