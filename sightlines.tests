@@ -162,6 +162,18 @@ test "the world's unit and origin don't matter" {
   expect (position_of(locate(cameras, seen_by(cameras, point))) - point).length() < 1e-8 * unit
 }
 
+test "rounding to the Earth's coordinates doesn't cost a view that's at the limit" {
+  // These are close-ups, in meters from the Earth's center. Only a compromise suits the last one.
+  (distance, drop) = each((0.2, 0.85), (0.3, 0.9))
+  (marker, lens) = (vec3(4e6, 1e6, 5e6), Lens.pinhole(6000, 4000, 8000.0))
+  cameras = [-0.1, 0.1, 0.0].map(x => aimed(marker + vec3(x, -distance, 0.0), marker, lens))
+  var sightings = seen_by(cameras, marker)
+  sightings[2].pixel.y += drop
+  found = locate(cameras, sightings, Options { max_error: 0.5, min_views: each(2, 3) })
+  expect used_of(found) == [0, 1, 2]
+  expect (position_of(found) - marker).length() < 1e-4
+}
+
 test "the order of the sightings doesn't matter" (seed: u32) {
   var rng = random.new(seed)
   cameras = any_ring(edit rng, 6)
