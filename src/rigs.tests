@@ -11,6 +11,7 @@ import ./scenes { any_lens, any_offset, any_point, origin, pixel_of }
 import ./spot { Sighting }
 
 pub data Style {
+  marker: Vector = origin,
   limit: F64 = 2.0,
   // Each camera is from 1 to this far from the marker.
   farthest: F64 = 3.0,
@@ -32,7 +33,7 @@ pub fn any_rig(edit rng: Rng, style: Style) -> Rig {
     camera = any_camera(edit rng, style)
     share = if style.is_at_limit { 1.0 } else { rng.float().sqrt() }
     noise = any_offset(edit rng, style.limit * 0.999 * share)
-    pixel = pixel_of(camera, origin) + noise
+    pixel = pixel_of(camera, style.marker) + noise
     if camera.ray(pixel) is none { continue }  // The noise took it past the fold.
     rig.sightings.push(Sighting { camera: rig.cameras.size, pixel })
     rig.cameras.push(camera)
@@ -53,7 +54,7 @@ fn any_camera(edit rng: Rng, style: Style) -> Camera {
   way = if style.is_in_line { any_near_x_axis(edit rng) } else { any_direction(edit rng) }
   aim = Quat.rotation_between(local, way) else panic("both have a length")
   roll = Quat.from_rotation_vector(way * (tau * rng.float()))
-  placed(-way * style.farthest.pow(rng.float()), roll.times(aim), lens)
+  placed(style.marker - way * style.farthest.pow(rng.float()), roll.times(aim), lens)
 }
 
 fn any_direction(edit rng: Rng) -> Vector {

@@ -2,6 +2,7 @@
 
 import random
 import sightlines { Options, locate }
+import vectors { vec3 }
 import /src/rigs { Style, any_rig }
 
 fn expect_every_view(seed: u32, style: Style) {
@@ -45,4 +46,9 @@ test "a rig whose first guess was once on the ray of a far camera" {
   var rng = random.new(4215)
   rig = any_rig(edit rng, Style { is_in_line: true, is_at_limit: true, farthest: 1_000.0 })
   expect locate(rig.cameras, rig.sightings).used.size == rig.cameras.size
+}
+
+test "every view is kept, however far the marker is from the world's origin" (seed: u32) {
+  (distance, limit) = each((6e6, 0.02), (1e9, 2.0), (1e10, 2.0))
+  expect_every_view(seed, Style { marker: vec3(0.6, 0.64, 0.48) * distance, limit })
 }
