@@ -28,10 +28,6 @@ pub type Choice = consensus.Choice
 pub type SearchLine = epipolar.SearchLine
 pub type Segment = epipolar.Segment
 
-// The search stays this fraction inside the error limit, so that rounding its spot to a position in
-// the world doesn't push a view over.
-const rounding_room = 1e-5
-
 pub data Options {
   // How many pixels a sighting that's used may be from where the answer appears. Over 0.
   max_error: F64 = 2.0,
@@ -140,10 +136,10 @@ pub fn locate(cameras: [Camera], sightings: [Sighting], options: Options = Optio
   directions = sightings.map(each => cameras[each.camera].ray(each.pixel)?.direction)
   marker = Marker { cameras, sightings, directions, options }
   views = marker.sorted_views()
-  limit = options.max_error * (1.0 - rounding_room)
+  limit = options.max_error
   first = consensus.from_pairs(views, limit) else return marker.as_unknown(:clear)
   (best, choice) = consensus.largest(views, first, limit, options.min_views, options.max_trials)
-  marker.as_position(best.spot, choice)
+  marker.as_position(best.spot_for_position(limit), choice)
     else marker.as_direction(best.spot, choice)
     else marker.as_unknown(choice)
 }

@@ -28,6 +28,26 @@ pub fn fit(take views: List<View>, start: Spot, limit: F64) -> Fit? {
   Fit { squared_error: squared_error(views, spot), views, spot }
 }
 
+// A position is rounded to the world's coordinates, which are coarse far from their origin, and
+// that can push a view over the limit. Returns a spot that's far enough inside the limit to bear
+// it, or else the fit's own.
+pub fn Fit.spot_for_position(self, limit: F64) -> Spot {
+  if bears_rounding(@views, @spot, limit) { return @spot }
+  for room in [1e-5, 1e-4, 3e-4, 1e-3, 3e-3, 1e-2, 1e-1] {
+    tighter = fit(copy @views, @spot, limit * (1.0 - room)) else break
+    if bears_rounding(@views, tighter.spot, limit) { return tighter.spot }
+  }
+
+  @spot
+}
+
+fn bears_rounding(views: [View], spot: Spot, limit: F64) -> Bool {
+  point = spot.position() else return true  // There's nothing to round.
+  views.all(view => {
+    view.camera.project(point) is some(pixel) and (pixel - view.sighting.pixel).length() <= limit
+  })
+}
+
 // Plain least squares can leave one view over the limit, where another spot would suit them all.
 // `start` is the least-squares spot.
 fn compromise(views: [View], start: Spot, wall: F64, limit: F64) -> Spot? {
