@@ -144,6 +144,19 @@ test "noise doesn't give a star a depth where the lens squeezes the picture" {
   expect found.estimate is :direction(_)
 }
 
+test "noise doesn't give a star a depth under a wide limit, in pixels that aren't square" {
+  star = vec3(1.2, 0.5, 1.0) * 1e15
+  squeezed = Lens { ..pinhole, fx: 800.0, fy: 200.0, k1: -0.37, k2: 0.07 }
+  cameras = [
+    Camera.new(origin, Quat.identity(), squeezed),
+    aimed(vec3(-0.2436, -0.8076, 0.5371), star, Lens { ..pinhole, fx: 1e5, fy: 1e5 }),
+  ]
+
+  var sightings = seen_by(cameras, star)
+  sightings[0].pixel += vec2(-8.0, -28.0)
+  expect locate(cameras, sightings, Options { max_error: 30.0 }).estimate is :direction(_)
+}
+
 test "cameras in line with the marker give only a direction" (seed: u32) {
   var rng = random.new(seed)
 
