@@ -57,7 +57,12 @@ fn widest_turn(camera: Camera, direction: Vector, limit: F64) -> F64 {
 
 fn expect_blur_to_cover(seed: u32, limit: F64) {
   var rng = random.new(seed)
-  camera = aimed(origin, vec3(0.0, 1.0, 0.0), any_lens(edit rng))
+  lens = any_lens(edit rng)
+  expect_cover_in_lens(edit rng, lens, limit)
+}
+
+fn expect_cover_in_lens(edit rng: random.Rng, lens: Lens, limit: F64) {
+  camera = aimed(origin, vec3(0.0, 1.0, 0.0), lens)
   for _ in 0..10 {
     // Many of these are close to where the lens folds.
     slope = any_offset(edit rng, min(camera.optics.reach, 2.0) * (0.9999 - rng.float().powi(2)))
@@ -68,6 +73,15 @@ fn expect_blur_to_cover(seed: u32, limit: F64) {
 
 test "the blur covers every ray that's within the limit" (seed: u32) {
   expect_blur_to_cover(seed, each(0.1, 2.0, 20.0))
+}
+
+test "the blur covers every ray in a lopsided lens, and under a wide limit" (seed: u32) {
+  // One focal length is up to four times the other, and the tangential distortion is strong.
+  var rng = random.new(seed)
+  plain = any_lens(edit rng)
+  fy = plain.fx * (4.0).pow(2.0 * rng.float() - 1.0)
+  lens = Lens { ..plain, fy, p1: plain.p1 * 10.0, p2: plain.p2 * 10.0 }
+  expect_cover_in_lens(edit rng, lens, each(2.0, 20.0, 50.0, 200.0))
 }
 
 test "the blur covers a ray that's off along the edge of the lens's reach" {
