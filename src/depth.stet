@@ -3,7 +3,7 @@
 import vectors { vec2 }
 import ./camera { Camera, Vector }
 
-// A blur is made wider by this fraction, for the ways of turning that aren't walked.
+// A blur is made wider by at least this fraction, for the ways of turning that aren't walked.
 const allowance = 0.01
 
 // A sighting's ray. `blur` is how many radians it may be off by, given the error limit.
@@ -22,7 +22,10 @@ pub fn blur_of(camera: Camera, direction: Vector, limit: F64) -> F64 {
   outward = direction.cross(direction.cross(camera.forward)).normalize() else camera.right
   out = walk(camera, direction, outward, rate, limit)
   back = walk(camera, direction, -outward, rate, limit)
-  max(out, back) * (1.0 + allowance)
+
+  // The wider the turn, the more the lens can differ between those two ways and the others.
+  turn = max(out, back)
+  turn * (1.0 + max(allowance, turn))
 }
 
 // Turns a direction one way until its pixel has moved by `limit`, and returns how far it turned.
