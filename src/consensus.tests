@@ -1,6 +1,6 @@
 import random
 import vectors { vec2, vec3 }
-import ./scenes { any_offset, any_point, any_ring, origin, sightings_of, views_of }
+import ./scenes { aimed, any_offset, any_point, any_ring, origin, sightings_of, views_of }
 import ./spot { Sighting }
 
 fn indexes(found: Fit?) -> List<Int> {
@@ -25,8 +25,27 @@ test "of two markers, the one with more views wins" (seed: u32) {
 
   // No camera looks straight down, so none can take one marker for the other.
   high = sightings_of(edit rng, cameras, vec3(0.0, 0.0, 0.9), 0.2)
-  mixed = List.filled_by(7, i => if i < 3 { low[i] } else { high[i] })
-  expect indexes(from_pairs(views_of(cameras, mixed), 2.0)) == [3, 4, 5, 6]
+  (split, larger) = each((3, [3, 4, 5, 6]), (4, [0, 1, 2, 3]))
+  mixed = List.filled_by(7, i => if i < split { low[i] } else { high[i] })
+  expect indexes(from_pairs(views_of(cameras, mixed), 2.0)) == larger
+}
+
+test "a pair with a poor depth doesn't hide the view that would correct it" {
+  places = [vec3(0.0, -5.0, 0.0), vec3(0.05, -5.0, 0.0), vec3(5.0, 0.0, 0.0)]
+  cameras = places.map(place => aimed(place, origin))
+  sightings = List.filled_by(3, camera => {
+    Sighting { camera, pixel: vec2(if camera == 1 { 961.0 } else { 960.0 }, 540.0) }
+  })
+
+  expect indexes(from_pairs(views_of(cameras, sightings), 2.0)) == [0, 1, 2]
+}
+
+test "the pairs leave out no view that supports the spot that they end at" (seed: u32) {
+  var rng = random.new(seed)
+  cameras = any_ring(edit rng, 12)
+  views = views_of(cameras, sightings_of(edit rng, cameras, origin, 2.5))
+  found = from_pairs(views, 2.0) else panic("of so many pairs, one agrees")
+  expect views.count(view => view.error(found.spot) <= 2.0) == found.views.size
 }
 
 test "a camera gives only its closest sighting" {

@@ -86,3 +86,9 @@ test "a curved line's segments join up, from near to far" {
     expect (segments[i].from - segments[i - 1].to).length() < 1e-6
   }
 }
+
+test "a line with no length is kept just if it's within the circle" {
+  (inside, outside) = (vec2(0.5, 0.5), vec2(1.0, 1.0))
+  expect within_circle(inside, inside, 1.0) == (inside, inside)
+  expect within_circle(outside, outside, 1.0) is none
+}

@@ -42,8 +42,8 @@ test "every view is kept under a limit of a millionth of a pixel" (seed: u32) {
   expect_every_view(seed, Style { limit: 1e-6, is_in_line: each(true, false), farthest: 1_000.0 })
 }
 
-test "a rig whose first guess was once on the ray of a far camera" {
-  var rng = random.new(4215)
+test "rigs in line whose fit once started on a far camera's ray, or crept along a wall" {
+  var rng = random.new(each(4215, 1218, 10778))
   rig = any_rig(edit rng, Style { is_in_line: true, is_at_limit: true, farthest: 1_000.0 })
   expect locate(rig.cameras, rig.sightings).used.size == rig.cameras.size
 }
