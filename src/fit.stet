@@ -62,8 +62,9 @@ fn compromise(views: [View], start: Spot, wall: F64, limit: F64) -> Spot? {
 }
 
 // Moves the least-squares spot to any place that's within the limit, or returns none if there's no
-// such place. Only the excesses over a wall count here. Each view allows a convex cone, so that
-// cost has no false minimum, which a mix with the squared errors does have.
+// such place. Only the excesses over a wall count here. Each view allows a convex cone, except
+// right where a lens folds. So that cost has no false minimum, which a mix with the squared errors
+// does have.
 //
 // The wall rises toward the limit in stages. Right at the limit, a view that's just inside it has
 // no say in a step and then blocks it, so the spot would creep.
@@ -118,11 +119,10 @@ fn descend(views: [View], start: Spot, penalty: Penalty) -> Spot? {
 fn gauss_newton(views: [View], start: Spot, penalty: Penalty) -> Spot? {
   var spot = start, cost = penalty.cost(views, start)
   if not cost.is_finite() { return none }
-  negligible = (min(penalty.wall, 1.0) * 1e-10).powi(2)
   for _ in 0..1_000 {
     spot = spot.anchored_nearby(views)
     step = try newton_step(views, spot, penalty)
-    if not step.gain > cost * 1e-12 + negligible { break }
+    if not step.gain > cost * 1e-12 + 1e-20 { break }
     (next, next_cost) = line_search(views, spot, penalty, step, cost) else break
     spot = next
     cost = next_cost
