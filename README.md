@@ -62,7 +62,7 @@ Conventions are OpenCV's. A camera's x is to the right, y is down and z is forwa
 `search_line(ray, camera)` returns the part of a ray that's in a camera's picture, as `segments` from near to far, which follow the lens's distortion. Its `distance(pixel)` says how far a candidate is from it.
 
 ## Speed
-On one core, bench/main.stet measured 4 µs for a marker with 8 good views. With a fifth of the sightings mismatched, it was 50 µs for 8 views, 0.5 ms for 30, 5 ms for 100 and 0.5 s for 1,000. The time grows with the square of the sightings, and up to the cube if many are near the error limit. By 1,000 views the default trials often run out.
+On one core, bench/main.stet measured 4 µs for a marker with 8 good views. With a fifth of the sightings mismatched, it was 55 µs for 8 views, 0.6 ms for 30, 6 ms for 100 and 0.5 s for 1,000. The time grows with the square of the sightings, and up to the cube if many are near the error limit. By 1,000 views the default trials often run out. With many candidates for each camera, they can run out at about 200 sightings, since making sure takes a trial for each pair.
 
 ## What's proved
 These hold for every call of `locate`. The error limit, the rules on depth and the number of views are checked on every call, against the answer itself. What's proved is that no answer gets past those checks, whatever the search does.
@@ -76,11 +76,11 @@ These hold for every call of `locate`. The error limit, the rules on depth and t
 
 A camera keeps the lens values that it's given, and also the position, if it's given one. No index or integer sum in the package can fail.
 
-The proofs stop in three places. They take `project`, `project_direction`, `ray` and the camera's axes as they are. They take the size of a blur as it is. And they don't say that a marker is ever found, since an answer of `:unknown` could keep them all.
+The proofs stop in three places. They take `project`, `project_direction`, `ray` and the camera's axes as they are. They take the size of a blur as it is. And they say nothing of the search: an answer of `:unknown`, a direction in place of a position, a smaller set of views or any `choice` could keep them all.
 
 ## What's only tested
 - That a camera's pixels and rays are those of OpenCV's model, however it was made. They're compared with a separate writing of that model and with a sum done by hand, but not with OpenCV itself.
-- That a marker is found, that its set of views is the largest, that it has the least error, and that ties are reported. For both positions and directions, `locate` is compared with a model that tries every set of sightings by its own projection and solver. That's for five cameras with mild lenses, seven sightings, and limits from 0.02 to 10 pixels. Larger and more awkward rigs are tested with known markers.
+- That a marker is found, that its set of views is the largest, that it has the least error, and that ties are reported. For both positions and directions, `locate` is compared with a model that tries every set of sightings by its own projection and solver. That's for five cameras with mild lenses, seven sightings, and limits from 0.02 to 10 pixels. Larger and more awkward rigs are tested with known markers: near where a lens folds, in line, at distances that differ by up to 30,000 times, and far from the world's origin. The search isn't perfect there. Of 6 million such rigs, 8 lost a good view, and 13 got a position with more error than the true marker has. So a long `stet test --for` can find one.
 - That rays which can give a depth do give a position, that a search which runs out of trials says so, and that the order of the sightings doesn't change the estimate.
-- That a blur covers every ray within the error limit, so that noise doesn't give a depth to a marker that's infinitely far away. That's for limits up to 20 pixels, in lenses that may fold inside their pictures.
+- That a blur covers every ray within the error limit, so that noise doesn't give a depth to a marker that's infinitely far away. That's for limits up to 200 pixels, in lenses that may fold inside their pictures, with one focal length up to four times the other.
 - That a marker on a ray is within 0.05 pixels of the search line, out to the picture's edges and corners, and that the line only goes where the ray does.
