@@ -1,21 +1,29 @@
 # Notes
 
 ## Open questions about the spec
-- **How close to parallel is too close?** The spec gives no angle. It's an option, 1 degree by default. Rays also count as parallel if the error limit alone could explain the angle between them.
-- **What if two different sets of views are equally large?** The set with less error is kept, and the answer says that it was a tie. Refusing to answer would be the other choice.
-- **Which lens values?** OpenCV's usual ones: two focal lengths, the center, and k1, k2, p1, p2 and k3. There's no fisheye model.
-- **How near to a camera may a marker be?** The spec gives no distance, so it may be almost at the lens. If other cameras sight that camera itself, such as its light, any sighting of its own then agrees with them, even a mismatch. An option for the least distance would be the other choice.
-- **Does the search have to be exact?** It follows the error downhill, which is fast, but can stop at a false minimum. So rule 5 can fail without a warning where cameras are in line with the marker, or a lens is about to fold. For cameras in line, about 1 direction in 1,000 fits worse than the true marker does. Losing a view, or a worse position, is far rarer. A search of every place would be much slower.
+There are none.
 
 ## Rules that must always hold
 1. A point that I'm given is in front of every camera that supports it, and within my error limit in each.
 2. Each of my sightings is listed once, as used or as rejected.
 3. Rays that are too close to parallel give me only a direction, and never a depth.
 4. A point has as many different cameras behind it as I asked for. No camera counts twice.
-5. Mismatched sightings don't move my point: the largest agreeing set of views is kept, and the point fits them as well as the limit allows.
+5. Mismatched sightings don't move my point: the largest agreeing set of views is kept, and the point fits them as well as the limit and my least distance allow.
+   - The search doesn't have to be exact, and stays fast. It follows the error downhill, and can stop at a false minimum. So this rule can fail without a warning where cameras are in line with the marker, or a lens is about to fold. For cameras in line, about 1 direction in 1,000 fits worse than the true marker does. Losing a view, or a worse position, is far rarer.
 6. If a marker is on a ray and in another camera's picture, it's on the line that I'm told to search.
+7. No camera supports an answer that's nearer to it than my least distance. For a direction, that goes for the place that it points at.
+8. Views that agree only at a place that's too near never push out views that agree at a proper one.
+   - Finding the views that do agree is the same search as in rule 5, and can fall short in the same places.
 
 ## Other rules
+- The least angle is an option, 1 degree by default. Rays also count as parallel if the error limit alone could explain the angle between them.
+- If two different sets of views are equally large, the one with less error is kept, and the answer says that it was a tie.
+- The lens values are OpenCV's usual ones: two focal lengths, the center, and k1, k2, p1, p2 and k3. There's no fisheye model.
+- The least distance, `min_distance`, is in the world's units, and is 0 by default. One that's negative, infinite or not a number fails the call.
+- It's measured in a straight line from a camera's position. A place at exactly that distance is far enough, give or take rounding, and so is one that's infinitely far away.
+- Views agree only if one place is within the error limit in each, and far enough from each of their cameras. That goes for the largest set, for ties and for `min_views`.
+- If the best fit is too near, but the same views also agree far enough away, they're all kept. The answer is the best fit among the places that are far enough.
+- A camera that isn't used puts no limit on the answer. If the answer is too near to it, each of its sightings that has a ray is rejected as `:out_of_view`, whatever its error.
 - Rays that point at each other along one line are parallel too.
 - What the error limit could explain is taken 1% wide. It's wider still near where a lens folds, and if it's over 0.01 radians.
 - Two rays give no depth if one passes through the other's camera, to within the error limit.
