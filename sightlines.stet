@@ -38,6 +38,9 @@ pub data Options {
   // How many sets of views may be tried to make sure that none is larger, after every pair has been
   // tried. Without a limit, many sightings near the error limit could take hours. At least 0.
   max_trials: Int = 20_000,
+  // The least distance that a marker can be from a camera that sees it, in a straight line and in
+  // the world's units. Finite, and at least 0.
+  min_distance: F64 = 0.0,
 }
 
 pub type Estimate =
@@ -56,6 +59,7 @@ pub type LocateError =
   | bad_min_angle
   | bad_min_views
   | bad_max_trials
+  | bad_min_distance
   // The sighting at this index names a camera that isn't in the list.
   | no_such_camera(Int)
 
@@ -66,6 +70,7 @@ pub LocateError is Shown {
       :bad_min_angle => "min_angle_degrees has to be from 0 to 90"
       :bad_min_views => "min_views has to be at least 2"
       :bad_max_trials => "max_trials can't be negative"
+      :bad_min_distance => "min_distance has to be finite and at least 0"
       :no_such_camera(index) => "sighting {index} names a camera that isn't in the list"
     }
   }
@@ -80,6 +85,7 @@ pub fn locate(cameras: [Camera], sightings: [Sighting], options: Options = Optio
       and 0.0 <= options.min_angle_degrees <= 90.0
       and options.min_views >= 2
       and options.max_trials >= 0
+      and 0.0 <= options.min_distance < F64.infinity()
       and every sighting in sightings { 0 <= sighting.camera < cameras.size })
 
   claim if succeeds {
@@ -103,6 +109,12 @@ pub fn locate(cameras: [Camera], sightings: [Sighting], options: Options = Optio
     }
   }
 
+  claim if succeeds and result.estimate is :position(point) {
+    every entry in result.used {
+      (point - cameras[sightings[entry.sighting].camera].position).length() >= options.min_distance
+    }
+  }
+
   claim if succeeds and result.estimate is :position(_) {
     has_pair_with_depth(cameras, sightings, result.used, options)
   }
@@ -113,13 +125,13 @@ pub fn locate(cameras: [Camera], sightings: [Sighting], options: Options = Optio
 
   claim if succeeds and result.estimate is :direction(ray) {
     any place: Spot {
-      leads_to(cameras, sightings, result.used, ray, place, options.max_error)
-        and rejects_for_place(cameras, sightings, result, place, options.max_error)
+      leads_to(cameras, sightings, result.used, ray, place, options)
+        and rejects_for_place(cameras, sightings, result, place, options)
     }
   }
 
   claim if succeeds and result.estimate is :position(point) {
-    rejects_for_point(cameras, sightings, result, point, options.max_error)
+    rejects_for_point(cameras, sightings, result, point, options)
   }
 
   claim if succeeds and result.estimate is :unknown {
@@ -173,14 +185,15 @@ spec fn starts_at_lowest_camera(
 }
 
 // The ray points at the place, which may be infinitely far away. The place is in front of each
-// used sighting's camera, and appears there with the error that's reported, within the limit.
+// used sighting's camera and far enough from it, and appears there with the error that's reported,
+// within the limit.
 spec fn leads_to(
   cameras: [Camera],
   sightings: [Sighting],
   used: [Used],
   ray: Ray,
   place: Spot,
-  limit: F64,
+  options: Options,
 ) -> Bool {
   place.nearness >= 0.0
     and identical(toward(place, ray.origin).normalize(), some(ray.direction))
@@ -188,9 +201,10 @@ spec fn leads_to(
       sightings.get(entry.sighting) is some(sighting)
         and cameras.get(sighting.camera) is some(camera)
         and toward(place, camera.position).dot(camera.forward) > 0.0
+        and is_at_least(place, camera.position, options.min_distance)
         and camera.project_direction(toward(place, camera.position)) is some(pixel)
         and entry.error == (pixel - sighting.pixel).length()
-        and entry.error <= limit
+        and entry.error <= options.max_error
     }
 }
 
@@ -200,16 +214,18 @@ spec fn rejects_for_point(
   sightings: [Sighting],
   found: Location,
   point: Vector,
-  limit: F64,
+  options: Options,
 ) -> Bool {
   every entry in found.rejected {
     sightings.get(entry.sighting) is some(sighting)
       and cameras.get(sighting.camera) is some(camera)
       and if camera.ray(sighting.pixel) is none {
         entry.reason is :no_ray
+      } else if not (point - camera.position).length() >= options.min_distance {
+        entry.reason is :out_of_view
       } else {
         pixel = camera.project(point)
-        is_true_reason(entry.reason, sighting, pixel, sightings, found.used, limit)
+        is_true_reason(entry.reason, sighting, pixel, sightings, found.used, options.max_error)
       }
   }
 }
@@ -220,16 +236,18 @@ spec fn rejects_for_place(
   sightings: [Sighting],
   found: Location,
   place: Spot,
-  limit: F64,
+  options: Options,
 ) -> Bool {
   every entry in found.rejected {
     sightings.get(entry.sighting) is some(sighting)
       and cameras.get(sighting.camera) is some(camera)
       and if camera.ray(sighting.pixel) is none {
         entry.reason is :no_ray
+      } else if not is_at_least(place, camera.position, options.min_distance) {
+        entry.reason is :out_of_view
       } else {
         pixel = camera.project_direction(toward(place, camera.position))
-        is_true_reason(entry.reason, sighting, pixel, sightings, found.used, limit)
+        is_true_reason(entry.reason, sighting, pixel, sightings, found.used, options.max_error)
       }
   }
 }
@@ -237,6 +255,11 @@ spec fn rejects_for_place(
 // The way from a position to the place `anchor + direction / nearness`, times the nearness.
 spec fn toward(place: Spot, position: Vector) -> Vector {
   place.direction + (place.anchor - position) * place.nearness
+}
+
+// The place is at least this far from a position. Both sides are times the nearness.
+spec fn is_at_least(place: Spot, position: Vector, distance: F64) -> Bool {
+  toward(place, position).length() >= distance * place.nearness
 }
 
 // Two of the used sightings' rays keep all three rules on depth.
@@ -272,6 +295,7 @@ fn check_input(cameras: [Camera], sightings: [Sighting], options: Options) fails
   if not 0.0 <= options.min_angle_degrees <= 90.0 { fail :bad_min_angle }
   if options.min_views < 2 { fail :bad_min_views }
   if options.max_trials < 0 { fail :bad_max_trials }
+  if not 0.0 <= options.min_distance < F64.infinity() { fail :bad_min_distance }
   if sightings.find_where(each => not 0 <= each.camera < cameras.size) is some(index) {
     fail :no_such_camera(index)
   }
@@ -290,7 +314,8 @@ fn Marker.sorted_views(self) -> List<View> {
   var views = List<View>()
   for index, sighting in @sightings {
     direction = @directions[index] else continue
-    views.push(View { index, sighting, camera: @cameras[sighting.camera], direction })
+    camera = @cameras[sighting.camera]
+    views.push(View { index, sighting, camera, direction, min_distance: @options.min_distance })
   }
 
   views.sort_by(view => (view.sighting.camera, view.sighting.pixel.x, view.sighting.pixel.y))
@@ -305,12 +330,14 @@ fn Marker.as_position(self, spot: Spot, choice: Choice) -> Location? {
 
   claim if result is some(found) {
     found.estimate is :position(point)
-      and rejects_for_point(@cameras, @sightings, found, point, @options.max_error)
+      and rejects_for_point(@cameras, @sightings, found, point, @options)
   }
 
   point = try spot.position()
   expected = List.filled_by(@sightings.size, i => {
-    expect_at(@cameras[@sightings[i].camera].project(point), @directions[i])
+    camera = @cameras[@sightings[i].camera]
+    is_far_enough = (point - camera.position).length() >= @options.min_distance
+    expect_at(camera.project(point), is_far_enough, @directions[i])
   })
 
   Verdicts { used, rejected } = judge(@sightings, expected, @options.max_error)
@@ -348,18 +375,19 @@ fn Marker.as_direction(self, spot: Spot, choice: Choice) -> Location? {
   claim if result is some(found) {
     found.estimate is :direction(ray)
       and starts_at_lowest_camera(@cameras, @sightings, found.used, ray)
-      and leads_to(@cameras, @sightings, found.used, ray, spot, @options.max_error)
+      and leads_to(@cameras, @sightings, found.used, ray, spot, @options)
   }
 
   claim if result is some(found) {
-    rejects_for_place(@cameras, @sightings, found, spot, @options.max_error)
+    rejects_for_place(@cameras, @sightings, found, spot, @options)
   }
 
   // A negative nearness would be a place behind the cameras, which they'd seem to see.
   if not spot.nearness >= 0.0 { return none }
   expected = List.filled_by(@sightings.size, i => {
     camera = @cameras[@sightings[i].camera]
-    expect_at(camera.project_direction(spot.seen_from(camera.position)), @directions[i])
+    pixel = camera.project_direction(spot.seen_from(camera.position))
+    expect_at(pixel, spot.is_beyond(camera.position, @options.min_distance), @directions[i])
   })
 
   Verdicts { used, rejected } = judge(@sightings, expected, @options.max_error)
@@ -377,7 +405,8 @@ fn Marker.as_unknown(self, choice: Choice) -> Location {
   Location { estimate: :unknown, used, rejected, choice }
 }
 
-fn expect_at(pixel: Pixel?, direction: Vector?) -> Expected {
+fn expect_at(pixel: Pixel?, is_far_enough: Bool, direction: Vector?) -> Expected {
   if direction is none { return :nowhere(:no_ray) }
+  if not is_far_enough { return :nowhere(:out_of_view) }
   :at(pixel else return :nowhere(:out_of_view))
 }

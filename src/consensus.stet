@@ -46,12 +46,12 @@ fn grow(views: [View], start: Spot, size_to_beat: Size, limit: F64) -> Fit? {
   best
 }
 
-// Returns each camera's closest view, if that's within the limit.
+// Returns each camera's closest view, if that's within the limit and the spot is far enough away.
 fn supporters(views: [View], spot: Spot, limit: F64) -> List<View> {
   var support = List<View>()
   for view in views {
     error = view.error(spot)
-    if not error <= limit { continue }
+    if not (error <= limit and view.is_far_enough(spot)) { continue }
     if support.last() is some(last) and last.sighting.camera == view.sighting.camera {
       if error < last.error(spot) { support[support.size - 1] = view }
     } else {

@@ -20,11 +20,13 @@ const damping = 1e-7
 pub data Fit { views: List<View>, spot: Spot, squared_error: F64 }
 
 // Searches from `start` for the spot with the least squared error, among those that are within
-// `limit` pixels in every view. Returns none if it finds none, which means that the views disagree.
+// `limit` pixels in every view, and far enough from each camera. Returns none if it finds none,
+// which means that the views disagree.
 pub fn fit(take views: List<View>, start: Spot, limit: F64) -> Fit? {
   wall = limit * (1.0 - margin)
   var spot = try descend(views, start, Penalty { wall, pull: 1.0, stiffness: 0.0 })
   if not is_within(views, spot, limit) { spot = try compromise(views, spot, wall, limit) }
+  if not views.all(view => view.is_far_enough(spot)) { return none }
   Fit { squared_error: squared_error(views, spot), views, spot }
 }
 

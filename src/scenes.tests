@@ -69,11 +69,12 @@ pub fn sightings_of(edit rng: Rng, cameras: [Camera], point: Vector, noise: F64)
   })
 }
 
-pub fn views_of(cameras: [Camera], sightings: [Sighting]) -> List<View> {
+pub fn views_of(cameras: [Camera], sightings: [Sighting], min_distance: F64 = 0.0) -> List<View> {
   var views = List<View>()
   for index, sighting in sightings {
-    ray = cameras[sighting.camera].ray(sighting.pixel) else panic("it has a ray")
-    views.push(View { index, sighting, camera: cameras[sighting.camera], direction: ray.direction })
+    camera = cameras[sighting.camera]
+    ray = camera.ray(sighting.pixel) else panic("it has a ray")
+    views.push(View { index, sighting, camera, direction: ray.direction, min_distance })
   }
 
   views

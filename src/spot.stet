@@ -7,8 +7,18 @@ import ./lens { Pixel }
 pub data Sighting { camera: Int, pixel: Pixel }
 
 // A sighting with its camera, and the unit direction of its ray. `index` is its place in the
-// caller's list.
-pub data View { index: Int, sighting: Sighting, camera: read Camera, direction: Vector }
+// caller's list. The view can't support a spot that's nearer to its camera than `min_distance`.
+pub data View {
+  index: Int,
+  sighting: Sighting,
+  camera: read Camera,
+  direction: Vector,
+  min_distance: F64,
+}
+
+pub fn View.is_far_enough(self, spot: Spot) -> Bool {
+  @min_distance == 0.0 or spot.is_beyond(@camera.position, @min_distance)
+}
 
 // Returns how many pixels the sighting is from where the spot appears, or infinity if it doesn't.
 pub fn View.error(self, spot: Spot) -> F64 {
@@ -34,6 +44,11 @@ pub data Spot { anchor: Vector, direction: Vector, nearness: F64 }
 // Returns the direction from `position` to the spot, with no particular length.
 pub fn Spot.seen_from(self, position: Vector) -> Vector {
   @direction + (@anchor - position) * @nearness
+}
+
+// Whether the spot is at least `distance` from `position`.
+pub fn Spot.is_beyond(self, position: Vector, distance: F64) -> Bool {
+  @seen_from(position).length() >= distance * @nearness
 }
 
 // Returns none if the spot is infinitely far away.

@@ -13,7 +13,7 @@ pub type Reason =
   | no_ray
   // Too few views agreed on anything.
   | no_agreement
-  // The marker is behind this camera, or too far to its side.
+  // The marker is behind this camera, too far to its side, or nearer to it than the least distance.
   | out_of_view
   // The sighting is this many pixels from the marker, which is over the limit.
   | too_far(F64)

@@ -1,0 +1,116 @@
+// A marker is at least `min_distance` from each camera that supports it.
+
+import sightlines { Camera, Lens, Location, Options, Rejected, Sighting, Vector, locate }
+import vectors { vec2, vec3 }
+import /src/scenes { aimed }
+
+// The cameras' numbers. A and B are side by side, and C faces A.
+const a = 0
+const b = 1
+const c = 2
+
+fn studio() -> List<Camera> {
+  lens = Lens { width: 1920, height: 1080, fx: 1000.0, fy: 1000.0, cx: 960.0, cy: 540.0 }
+  [(5.0, 0.0), (5.0, 3.0), (-5.0, 0.0)].map(((x, y)) => {
+    aimed(vec3(x, y, 2.0), vec3(0.0, y, 2.0), lens)
+  })
+}
+
+fn seen(camera: Int, x: F64, y: F64) -> Sighting { Sighting { camera, pixel: vec2(x, y) } }
+
+// A and B are on C's light, and C is on something else.
+fn on_light() -> List<Sighting> {
+  [seen(a, 960.0, 540.0), seen(b, 660.0, 540.0), seen(c, 300.0, 900.0)]
+}
+
+// This marker is 2.5 from C, and 2 along its axis.
+const marker: Vector = vec3(-3.0, 1.5, 2.0)
+
+fn on_marker() -> List<Sighting> {
+  [seen(a, 1147.5, 540.0), seen(b, 772.5, 540.0), seen(c, 210.0, 540.0)]
+}
+
+fn position_of(found: Location) -> Vector {
+  :position(point) = found.estimate else panic("there's no position")
+  point
+}
+
+fn used_of(found: Location) -> List<Int> { found.used.map(entry => entry.sighting) }
+
+fn is_along_axis_of_a(found: Location) -> Bool {
+  found.estimate is :direction(ray)
+    and ray.origin == studio()[a].position
+    and (ray.direction - vec3(-1.0, 0.0, 0.0)).length() < 1e-9
+}
+
+test "a least distance that's negative, infinite or not a number fails the call" {
+  min_distance = each(-1.0, F64.infinity(), F64.nan())
+  expect locate([], [], Options { min_distance }) fails :bad_min_distance
+}
+
+test "a camera's light doesn't count as a third view" {
+  expect used_of(locate(studio(), on_light(), Options { min_views: 3 })) == [a, b, c]
+
+  found = locate(studio(), on_light(), Options { min_views: 3, min_distance: 0.5 })
+  expect found.estimate is :unknown
+  expect found.choice == :clear
+  expect found.rejected.map(entry => entry.reason) == [:no_agreement, :no_agreement, :no_agreement]
+}
+
+test "a camera that isn't used puts no limit on the answer" {
+  found = locate(studio(), on_light(), Options { min_distance: 0.5 })
+  expect (position_of(found) - studio()[c].position).length() < 1e-9
+  expect found.choice == :clear
+  expect used_of(found) == [a, b]
+  expect found.rejected == [Rejected { sighting: c, reason: :out_of_view }]
+}
+
+test "views that only agree at a lens neither win nor make a tie" {
+  // A is on C's light, and the other two are on a marker.
+  sightings = [seen(a, 960.0, 540.0), seen(b, 560.0, 741.0), seen(c, 760.0, 740.0)]
+  at_lens = locate(studio(), sightings)
+  expect at_lens.estimate is :direction(_) and at_lens.choice == :tied
+  expect used_of(at_lens) == [a, c]
+
+  found = locate(studio(), sightings, Options { min_distance: 0.5 })
+  expect (position_of(found) - vec3(0.010, 1.003, 0.998)).length() < 0.001
+  expect found.choice == :clear
+  expect used_of(found) == [b, c]
+  expect found.rejected[0].reason is :too_far(_)
+}
+
+test "the distance is measured in a straight line, and not along the axis" {
+  found = locate(studio(), on_marker(), Options { min_distance: 2.4 })
+  expect (position_of(found) - marker).length() < 1e-9
+  expect used_of(found) == [a, b, c]
+
+  without_c = locate(studio(), on_marker(), Options { min_distance: 3.0 })
+  expect (position_of(without_c) - marker).length() < 1e-9
+  expect without_c.choice == :clear
+  expect used_of(without_c) == [a, b]
+  expect without_c.rejected == [Rejected { sighting: c, reason: :out_of_view }]
+}
+
+test "a camera that's too near is out of view, whatever its sightings' errors" {
+  (min_angle_degrees, is_position) = each((1.0, true), (90.0, false))
+  sightings = on_marker() + [seen(c, 900.0, 100.0), seen(c, F64.nan(), 0.0)]
+  found = locate(studio(), sightings, Options { min_distance: 3.0, min_angle_degrees })
+  expect (found.estimate is :position(_)) == is_position
+  expect used_of(found) == [a, b]
+  expect found.rejected.map(entry => entry.reason) == [:out_of_view, :out_of_view, :no_ray]
+}
+
+test "cameras that face each other need a place between them that's far enough from both" {
+  sightings = [seen(a, 960.0, 540.0), seen(c, 960.0, 540.0)]
+  found = locate(studio(), sightings, Options { min_distance: 0.5 })
+  expect is_along_axis_of_a(found)
+  expect used_of(found) == [0, 1]
+  expect locate(studio(), sightings, Options { min_distance: 6.0 }).estimate is :unknown
+}
+
+test "a place that's infinitely far away is always far enough" {
+  sightings = [seen(a, 960.0, 540.0), seen(b, 960.0, 540.0)]
+  found = locate(studio(), sightings, Options { min_distance: 1_000_000.0 })
+  expect is_along_axis_of_a(found)
+  expect used_of(found) == [a, b]
+}
