@@ -1,7 +1,8 @@
 // Moves a spot to where it has the least error in the pictures, without passing the limit in any.
 
-import vectors { Vec3, vec3 }
+import vectors { vec3 }
 import ./camera { Vector }
+import ./equations { Change, Equations }
 import ./spot { Miss, Spot, View, is_seen, squared_error }
 
 // A fit aims this fraction inside the limit, since a penalty never quite stops an error at its
@@ -157,7 +158,7 @@ fn line_search(views: [View], spot: Spot, penalty: Penalty, step: Step, cost: F6
 fn newton_step(views: [View], spot: Spot, penalty: Penalty) -> Step? {
   first = try spot.direction.unit_perpendicular()
   second = spot.direction.cross(first)
-  var equations = Equations {}, span = 0.0
+  var equations = Equations.new(), span = 0.0
   for view in views {
     seen = try view.camera.project_with_gradients(spot.seen_from(view.camera.position))
     baseline = spot.anchor - view.camera.position
@@ -191,48 +192,10 @@ fn newton_step(views: [View], spot: Spot, penalty: Penalty) -> Step? {
   }
 }
 
-// The unknowns of a step: x and y turn the spot's direction, and z adds to its nearness.
-type Change = Vec3<F64>
-
 // How each of the unknowns moves the direction that one camera sees the spot in.
 data Moves { first: Vector, second: Vector, baseline: Vector }
 
 // Turns a gradient with respect to that direction into one with respect to the unknowns.
 fn Moves.rate(self, gradient: Vector) -> Change {
   vec3(gradient.dot(@first), gradient.dot(@second), gradient.dot(@baseline))
-}
-
-// The normal equations of a least-squares problem: a symmetric matrix's rows, and the right side.
-type Equations {
-  x: Change = Vec3.zero(),
-  y: Change = Vec3.zero(),
-  z: Change = Vec3.zero(),
-  right: Change = Vec3.zero(),
-}
-
-// Adds a spring on the change's dot product with `rate`, which `force` pulls on.
-fn Equations.add(edit self, rate: Change, force: F64, weight: F64) {
-  weighted = rate * weight
-  @x += weighted * rate.x
-  @y += weighted * rate.y
-  @z += weighted * rate.z
-  @right += rate * force
-}
-
-// Returns the best change whose z is in the range. It eliminates z last, since the views may
-// say nothing about depth, and then z is 0 and the other two can still be found.
-fn Equations.solve(self, least_z: F64, most_z: F64) -> Change {
-  y = @y - @x * (@y.x / @x.x)
-  right_y = @right.y - @right.x * (@y.x / @x.x)
-  pivot = @z.z - @x.z * (@z.x / @x.x) - y.z * (y.z / y.y)
-  right_z = @right.z - @right.x * (@z.x / @x.x) - right_y * (y.z / y.y)
-
-  change_z = if pivot > @z.z * 1e-14 { (right_z / pivot).clamp(least_z, most_z) } else { 0.0 }
-  change_y = (right_y - y.z * change_z) / y.y
-  vec3((@right.x - @x.y * change_y - @x.z * change_z) / @x.x, change_y, change_z)
-}
-
-// Returns how much a change lowers the sum of squares.
-fn Equations.gain(self, change: Change) -> F64 {
-  change.dot(@right * 2.0 - vec3(@x.dot(change), @y.dot(change), @z.dot(change)))
 }
