@@ -1,8 +1,9 @@
-// Moves a spot to where it has the least error in the pictures, without passing the limit in any.
+// Moves a spot to where it has the least error in the pictures, without passing the limit in any,
+// or coming too near to a camera.
 
 import vectors { vec3 }
 import ./camera { Vector }
-import ./equations { Change, Equations }
+import ./equations { Bound, Change, Equations }
 import ./spot { Miss, Spot, View, is_seen, squared_error }
 
 // A fit aims this fraction inside the limit, since a penalty never quite stops an error at its
@@ -14,21 +15,51 @@ const margin = 1e-5
 // farthest camera.
 const clearance = 1e-5
 
+// A fit aims this fraction beyond the least distance, so that rounding doesn't bring it back.
+const distance_margin = 1e-14
+
 // Every view resists a step this much, so that there's one best step even if few of them pull.
 const damping = 1e-7
 
-// Some views, a spot that's within the limit in all of them, and the sum of their squared errors.
+// Some views, a spot that they all agree on, and the sum of their squared errors.
 pub data Fit { views: List<View>, spot: Spot, squared_error: F64 }
 
 // Searches from `start` for the spot with the least squared error, among those that are within
 // `limit` pixels in every view, and far enough from each camera. Returns none if it finds none,
 // which means that the views disagree.
 pub fn fit(take views: List<View>, start: Spot, limit: F64) -> Fit? {
-  wall = limit * (1.0 - margin)
-  var spot = try descend(views, start, Penalty { wall, pull: 1.0, stiffness: 0.0 })
-  if not is_within(views, spot, limit) { spot = try compromise(views, spot, wall, limit) }
-  if not views.all(view => view.is_far_enough(spot)) { return none }
+  // Most fits end far enough away by themselves, and steps are faster if they needn't see to that.
+  plain = Penalty { wall: limit * (1.0 - margin), pull: 1.0, stiffness: 0.0, keeps_away: false }
+  var spot = try settle(views, start, plain, limit)
+  if not is_far_enough(views, spot) {
+    spot =
+      try settle(views, try back_away(views, spot), Penalty { ..plain, keeps_away: true }, limit)
+  }
+
   Fit { squared_error: squared_error(views, spot), views, spot }
+}
+
+// Moves to the least squared error that's within the limit. `plain` has no stiffness.
+fn settle(views: [View], start: Spot, plain: Penalty, limit: F64) -> Spot? {
+  spot = try descend(views, start, plain)
+  if is_within(views, spot, limit) { spot } else { compromise(views, spot, plain, limit) }
+}
+
+// Makes the least move that takes a spot far enough from every camera. Its errors may then be
+// large.
+fn back_away(views: [View], start: Spot) -> Spot? {
+  // With a pull, the step could go right past a far camera that faces the others.
+  penalty = Penalty { wall: F64.infinity(), pull: 0.0, stiffness: 0.0, keeps_away: true }
+
+  // One step does it, apart from rounding.
+  var spot = start
+  for _ in 0..30 {
+    spot = spot.anchored_nearby(views)
+    spot = moved(spot, try newton_step(views, spot, penalty), 1.0)
+    if is_far_enough(views, spot) { return spot }
+  }
+
+  none
 }
 
 // A position is rounded to the world's coordinates, which are coarse far from their origin, and
@@ -53,11 +84,11 @@ fn bears_rounding(views: [View], spot: Spot, limit: F64) -> Bool {
 
 // Plain least squares can leave one view over the limit, where another spot would suit them all.
 // `start` is the least-squares spot.
-fn compromise(views: [View], start: Spot, wall: F64, limit: F64) -> Spot? {
-  inside = try move_within(views, start, limit)
+fn compromise(views: [View], start: Spot, plain: Penalty, limit: F64) -> Spot? {
+  inside = try move_within(views, start, plain, limit)
   var spot = inside
   for stiffness in [1e1, 1e3, 1e5, 1e7, 1e9] {
-    spot = descend(views, spot, Penalty { wall, pull: 1.0, stiffness }) else break
+    spot = descend(views, spot, Penalty { ..plain, stiffness }) else break
     if is_within(views, spot, limit) { return spot }
   }
 
@@ -71,7 +102,7 @@ fn compromise(views: [View], start: Spot, wall: F64, limit: F64) -> Spot? {
 //
 // The wall rises toward the limit in stages. Right at the limit, a view that's just inside it has
 // no say in a step and then blocks it, so the spot would creep.
-fn move_within(views: [View], start: Spot, limit: F64) -> Spot? {
+fn move_within(views: [View], start: Spot, plain: Penalty, limit: F64) -> Spot? {
   var spot = start, wall = 0.0
   for gap in [1e-1, 1e-2, 1e-3, 1e-4, margin] {
     // No move from here lowers every error that's over the wall, so if those are all over the limit
@@ -79,7 +110,7 @@ fn move_within(views: [View], start: Spot, limit: F64) -> Spot? {
     if not views.any(view => wall < view.error(spot) <= limit) { return none }
 
     wall = limit * (1.0 - gap)
-    spot = try descend(views, spot, Penalty { wall, pull: 0.0, stiffness: 1.0 })
+    spot = try descend(views, spot, Penalty { ..plain, wall, pull: 0.0, stiffness: 1.0 })
     if is_within(views, spot, limit) { return spot }
   }
 
@@ -90,11 +121,15 @@ fn is_within(views: [View], spot: Spot, limit: F64) -> Bool {
   views.all(view => view.error(spot) <= limit)
 }
 
+fn is_far_enough(views: [View], spot: Spot) -> Bool { views.all(view => view.is_far_enough(spot)) }
+
 // An error costs `pull` times its square, plus `stiffness` times the square of its excess over
-// `wall`. An overshoot of a lens's rim costs `rim_stiffness` times its square.
-data Penalty { wall: F64, pull: F64, stiffness: F64, rim_stiffness: F64 = 1.0 }
+// `wall`. An overshoot of a lens's rim costs `rim_stiffness` times its square. With
+// `keeps_away`, a spot that's too near to a camera is ruled out.
+data Penalty { wall: F64, pull: F64, stiffness: F64, rim_stiffness: F64 = 1.0, keeps_away: Bool }
 
 fn Penalty.cost(self, views: [View], spot: Spot) -> F64 {
+  if @keeps_away and not is_far_enough(views, spot) { return F64.infinity() }
   var total = 0.0
   for view in views {
     Miss { error, overshoot } = view.miss(spot) else return F64.infinity()
@@ -137,16 +172,20 @@ fn gauss_newton(views: [View], start: Spot, penalty: Penalty) -> Spot? {
 // A change to a spot, and how much it's expected to lower the cost.
 data Step { turn: Vector, approach: F64, gain: F64 }
 
+fn moved(spot: Spot, step: Step, share: F64) -> Spot {
+  direction = spot.direction + step.turn * share
+  length = direction.length()
+  nearness = (spot.nearness + step.approach * share) / length
+  Spot { anchor: spot.anchor, direction: direction / length, nearness }
+}
+
 // Takes as much of the step as lowers the cost, and returns the new spot and its cost.
 fn line_search(views: [View], spot: Spot, penalty: Penalty, step: Step, cost: F64) -> (Spot, F64)? {
   // With no pull, a whole step would put a view right on its wall, where the next step wouldn't see
   // it. Two views could then push the spot back and forth for a long time.
   var share = if penalty.pull > 0.0 { 1.0 } else { 0.9 }
   for _ in 0..40 {
-    direction = spot.direction + step.turn * share
-    length = direction.length()
-    nearness = (spot.nearness + step.approach * share) / length
-    next = Spot { anchor: spot.anchor, direction: direction / length, nearness }
+    next = moved(spot, step, share)
     next_cost = penalty.cost(views, next)
     if next_cost < cost { return (next, next_cost) }
     share /= 2.0
@@ -184,12 +223,44 @@ fn newton_step(views: [View], spot: Spot, penalty: Penalty) -> Step? {
     }
   }
 
-  change = equations.solve(-spot.nearness, max(1.0 / (span * clearance) - spot.nearness, 0.0))
+  change = if penalty.keeps_away {
+    try distant_change(views, spot, equations, first, second)
+  } else {
+    equations.solve(-spot.nearness, max(1.0 / (span * clearance) - spot.nearness, 0.0))
+  }
+
   Step {
     turn: first * change.x + second * change.y,
     approach: change.z,
     gain: equations.gain(change),
   }
+}
+
+// Returns the best change that leaves the spot far enough from every camera, or none if it finds
+// none. The places that are too near to a camera make a ball, and the change has to end beyond the
+// plane that touches that ball on the spot's side. Within a view's narrow cone the two hardly
+// differ, and the next step makes up the rest.
+fn distant_change(
+  views: [View],
+  spot: Spot,
+  equations: Equations,
+  first: Vector,
+  second: Vector,
+) -> Change? {
+  approach = vec3(0.0, 0.0, 1.0)
+  var bounds = List<Bound>(), z_unit = 0.0
+  for view in views {
+    seen = spot.seen_from(view.camera.position)
+    moves = Moves { first, second, baseline: spot.anchor - view.camera.position }
+    z_unit = (1.0 - distance_margin) / view.min_distance
+    rate = moves.rate(try seen.normalize()) * z_unit - approach
+    bounds.push(Bound { rate, slack: seen.length() * z_unit - spot.nearness })
+  }
+
+  // The nearness can't be negative, even by rounding.
+  bounds.push(Bound { rate: approach, slack: spot.nearness })
+  change = try equations.solve_within(bounds, z_unit)
+  vec3(change.x, change.y, max(change.z, -spot.nearness))
 }
 
 // How each of the unknowns moves the direction that one camera sees the spot in.

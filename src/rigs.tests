@@ -26,6 +26,10 @@ pub data Style {
 // `true_error` is the sum of the sightings' squared errors at the marker.
 pub data Rig { cameras: List<Camera>, sightings: List<Sighting>, true_error: F64 }
 
+pub fn Rig.nearest_distance(self, point: Vector) -> F64 {
+  @cameras.map(camera => (point - camera.position).length()).min() else panic("there's a camera")
+}
+
 pub fn any_rig(edit rng: Rng, style: Style) -> Rig {
   var rig = Rig { cameras: [], sightings: [], true_error: 0.0 }
   count = rng.between(2, 6)

@@ -5,13 +5,16 @@ import sightlines { Options, locate }
 import vectors { vec3 }
 import /src/rigs { Style, any_rig }
 
-fn expect_every_view(seed: u32, style: Style) {
+// The least distance is `share` of the marker's distance from its nearest camera.
+fn expect_every_view(seed: u32, style: Style, share: F64 = 0.0) {
   var rng = random.new(seed)
   for _ in 0..10 {
     rig = any_rig(edit rng, style)
-    found = locate(rig.cameras, rig.sightings, Options { max_error: style.limit })
+    min_distance = share * rig.nearest_distance(style.marker)
+    found = locate(rig.cameras, rig.sightings, Options { max_error: style.limit, min_distance })
     expect found.used.size == rig.cameras.size
-    if found.estimate is :position(_) {
+    if found.estimate is :position(point) {
+      expect rig.nearest_distance(point) >= min_distance
       var total = 0.0
       for entry in found.used { total += entry.error.powi(2) }
       expect total <= rig.true_error
@@ -51,4 +54,24 @@ test "rigs in line whose fit once started on a far camera's ray, or crept along 
 test "every view is kept, however far the marker is from the world's origin" (seed: u32) {
   (distance, limit) = each((6e6, 0.02), (1e9, 2.0), (1e10, 2.0))
   expect_every_view(seed, Style { marker: vec3(0.6, 0.64, 0.48) * distance, limit })
+}
+
+test "every view is kept, though the marker is right at the least distance" (seed: u32) {
+  style = each(
+    Style {},
+    Style { farthest: 30_000.0 },
+    Style { farthest: 30.0, off_axis: 0.98 },
+    Style { farthest: 1_000.0, limit: 1e-6 },
+    Style { farthest: 1_000.0, is_in_line: true },
+    Style { farthest: 1.01, is_at_limit: true },
+  )
+
+  expect_every_view(seed, style, share: 1.0)
+}
+
+test "rigs in line whose fit once backed away past a far camera" {
+  var rng = random.new(each(2296, 3337, 5982, 14984))
+  rig = any_rig(edit rng, Style { is_in_line: true, is_at_limit: true, farthest: 1_000.0 })
+  options = Options { min_distance: 0.999 * rig.nearest_distance(vec3(0.0, 0.0, 0.0)) }
+  expect locate(rig.cameras, rig.sightings, options).used.size == rig.cameras.size
 }

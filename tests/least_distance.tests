@@ -91,6 +91,26 @@ test "the distance is measured in a straight line, and not along the axis" {
   expect without_c.rejected == [Rejected { sighting: c, reason: :out_of_view }]
 }
 
+test "views are all kept if their best fit is too near, but they also agree far enough away" {
+  found = locate(studio(), on_marker(), Options { min_distance: 2.505 })
+  expect used_of(found) == [a, b, c]
+  expect (position_of(found) - studio()[c].position).length() >= 2.505
+  expect (position_of(found) - vec3(-2.9959, 1.5029, 2.0)).length() < 0.001
+}
+
+test "a fit that's too near to two cameras moves away from both" {
+  // The marker is 2.5 from both A and B.
+  sightings = [seen(a, 1710.0, 540.0), seen(b, 210.0, 540.0)]
+  found = locate(studio(), sightings, Options { min_distance: 2.502 })
+  expect (position_of(found) - vec3(5.0 - (2.502 * 2.502 - 2.25).sqrt(), 1.5, 2.0)).length() < 1e-9
+}
+
+test "a marker at exactly the least distance is far enough, however tight the limit" {
+  found = locate(studio(), on_marker(), Options { min_distance: 2.5, max_error: each(2.0, 1e-6) })
+  expect used_of(found) == [a, b, c]
+  expect (position_of(found) - marker).length() < 1e-12
+}
+
 test "a camera that's too near is out of view, whatever its sightings' errors" {
   (min_angle_degrees, is_position) = each((1.0, true), (90.0, false))
   sightings = on_marker() + [seen(c, 900.0, 100.0), seen(c, F64.nan(), 0.0)]
@@ -113,4 +133,14 @@ test "a place that's infinitely far away is always far enough" {
   found = locate(studio(), sightings, Options { min_distance: 1_000_000.0 })
   expect is_along_axis_of_a(found)
   expect used_of(found) == [a, b]
+}
+
+test "rays that cross too near still give a direction, if they also agree infinitely far away" {
+  // These cross 1,000 away.
+  sightings = [seen(a, 960.0, 540.0), seen(b, 957.0, 540.0)]
+  min_distance = each(1e6, 1e15, 1e20, 1e300, F64.max_value())
+  found = locate(studio(), sightings, Options { min_distance })
+  expect found.estimate is :direction(_)
+  expect used_of(found) == [a, b]
+  expect found.used.all(entry => entry.error.is_near(1.5 - 1500.0 / min_distance, 1e-4))
 }
