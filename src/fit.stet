@@ -63,12 +63,14 @@ fn back_away(views: [View], start: Spot) -> Spot? {
 }
 
 // A position is rounded to the world's coordinates, which are coarse far from their origin, and
-// that can push a view over the limit. Returns a spot that's far enough inside the limit to bear
-// it, or else the fit's own.
+// that can push a view over the limit, or bring it too near. Returns a spot that has the room to
+// bear it, or else the fit's own.
 pub fn Fit.spot_for_position(self, limit: F64) -> Spot {
+  point = @spot.position() else return @spot
   if bears_rounding(@views, @spot, limit) { return @spot }
+  farther = with_distance(@views, least => least + point.length() * F64.epsilon())
   for room in [1e-5, 1e-4, 3e-4, 1e-3, 3e-3, 1e-2, 1e-1] {
-    tighter = fit(copy @views, @spot, limit * (1.0 - room)) else break
+    tighter = fit(copy farther, @spot, limit * (1.0 - room)) else break
     if bears_rounding(@views, tighter.spot, limit) { return tighter.spot }
   }
 
@@ -78,7 +80,19 @@ pub fn Fit.spot_for_position(self, limit: F64) -> Spot {
 fn bears_rounding(views: [View], spot: Spot, limit: F64) -> Bool {
   point = spot.position() else return true  // There's nothing to round.
   views.all(view => {
-    view.camera.project(point) is some(pixel) and (pixel - view.sighting.pixel).length() <= limit
+    view.camera.project(point) is some(pixel)
+      and (pixel - view.sighting.pixel).length() <= limit
+      and (point - view.camera.position).length() >= view.min_distance
+  })
+}
+
+// Changes each view's least distance, if it has one.
+fn with_distance(views: [View], change: fn(F64) -> F64) -> List<View> {
+  views.map(view => {
+    View {
+      ..view,
+      min_distance: if view.min_distance > 0.0 { change(view.min_distance) } else { 0.0 },
+    }
   })
 }
 

@@ -75,3 +75,11 @@ test "rigs in line whose fit once backed away past a far camera" {
   options = Options { min_distance: 0.999 * rig.nearest_distance(vec3(0.0, 0.0, 0.0)) }
   expect locate(rig.cameras, rig.sightings, options).used.size == rig.cameras.size
 }
+
+test "rounding to the world's coordinates doesn't cost a view at the least distance" (seed: u32) {
+  (distance, limit) = each((1e3, 2.0), (6e6, 0.02), (1e9, 2.0))
+  marker = vec3(0.6, 0.64, 0.48) * distance
+
+  // The share leaves room for the marker to be a rounding farther away.
+  expect_every_view(seed, Style { marker, limit }, share: 1.0 - distance * 1e-15)
+}
