@@ -32,8 +32,8 @@ pub fn fit(take views: List<View>, start: Spot, limit: F64) -> Fit? {
   plain = Penalty { wall: limit * (1.0 - margin), pull: 1.0, stiffness: 0.0, keeps_away: false }
   var spot = try settle(views, start, plain, limit)
   if not is_far_enough(views, spot) {
-    spot =
-      try settle(views, try back_away(views, spot), Penalty { ..plain, keeps_away: true }, limit)
+    spot = settle_farther(views, spot, plain, limit)
+      else try settle_farther(views, try nudged(views, spot, limit), plain, limit)
   }
 
   Fit { squared_error: squared_error(views, spot), views, spot }
@@ -45,8 +45,31 @@ fn settle(views: [View], start: Spot, plain: Penalty, limit: F64) -> Spot? {
   if is_within(views, spot, limit) { spot } else { compromise(views, spot, plain, limit) }
 }
 
-// Makes the least move that takes a spot far enough from every camera. Its errors may then be
-// large.
+// Like `settle`, but first backs away from the cameras, and then keeps away. It backs away in
+// stages, since cameras all around may leave only a pocket, which a step can't find until it's
+// close.
+fn settle_farther(views: [View], start: Spot, plain: Penalty, limit: F64) -> Spot? {
+  var spot = start
+  for shortfall in [1e-2, 1e-3, 1e-5, 1e-8, 0.0] {
+    spot = try back_away(with_distance(views, least => least * (1.0 - shortfall)), spot)
+  }
+
+  settle(views, spot, Penalty { ..plain, keeps_away: true }, limit)
+}
+
+// Turns a spot a little to one side, by less than the limit. Right between two cameras that face
+// each other, the only way out is sideways, but a step has no side to choose.
+fn nudged(views: [View], spot: Spot, limit: F64) -> Spot? {
+  first = try spot.direction.unit_perpendicular()
+  angle = min(limit / (try views.first()).camera.optics.lens.fx / 4.0, 0.01)
+  moved(
+    spot,
+    Step { turn: (first + spot.direction.cross(first)) * angle, approach: 0.0, gain: 0.0 },
+    1.0,
+  )
+}
+
+// Makes the least move that takes a spot far enough from every camera.
 fn back_away(views: [View], start: Spot) -> Spot? {
   // With a pull, the step could go right past a far camera that faces the others.
   penalty = Penalty { wall: F64.infinity(), pull: 0.0, stiffness: 0.0, keeps_away: true }
@@ -54,9 +77,9 @@ fn back_away(views: [View], start: Spot) -> Spot? {
   // One step does it, apart from rounding.
   var spot = start
   for _ in 0..30 {
+    if is_far_enough(views, spot) { return spot }
     spot = spot.anchored_nearby(views)
     spot = moved(spot, try newton_step(views, spot, penalty), 1.0)
-    if is_far_enough(views, spot) { return spot }
   }
 
   none

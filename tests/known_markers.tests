@@ -83,3 +83,15 @@ test "rounding to the world's coordinates doesn't cost a view at the least dista
   // The share leaves room for the marker to be a rounding farther away.
   expect_every_view(seed, Style { marker, limit }, share: 1.0 - distance * 1e-15)
 }
+
+test "every view is kept, though cameras all around leave only a pocket" (seed: u32) {
+  style = Style { farthest: 1.0, is_in_line: each(true, false), is_at_limit: each(true, false) }
+  expect_every_view(seed, style, share: 0.99999)
+}
+
+test "a pocket that a single step away once missed" {
+  var rng = random.new(each(10, 34))
+  rig = any_rig(edit rng, Style { farthest: 1.0, limit: 20.0 })
+  options = Options { max_error: 20.0, min_distance: 0.99999 }
+  expect locate(rig.cameras, rig.sightings, options).used.size == rig.cameras.size
+}

@@ -1,8 +1,9 @@
 // A marker is at least `min_distance` from each camera that supports it.
 
+import random
 import sightlines { Camera, Lens, Location, Options, Rejected, Sighting, Vector, locate }
 import vectors { vec2, vec3 }
-import /src/scenes { aimed }
+import /src/scenes { aimed, any_point, pixel_of }
 
 // The cameras' numbers. A and B are side by side, and C faces A.
 const a = 0
@@ -126,6 +127,18 @@ test "cameras that face each other need a place between them that's far enough f
   expect is_along_axis_of_a(found)
   expect used_of(found) == [0, 1]
   expect locate(studio(), sightings, Options { min_distance: 6.0 }).estimate is :unknown
+}
+
+test "cameras that face each other agree halfway, and a little to one side of that" (seed: u32) {
+  var rng = random.new(seed)
+  ends = [any_point(edit rng, 5.0), any_point(edit rng, 5.0)]
+  (middle, half) = ((ends[0] + ends[1]) / 2.0, (ends[0] - ends[1]).length() / 2.0)
+  cameras = ends.map(end => aimed(end, middle + any_point(edit rng, 0.1 * half)))
+  sightings = [0, 1].map(i => Sighting { camera: i, pixel: pixel_of(cameras[i], middle) })
+
+  // A place that's 2 pixels to one side is about 0.0002% farther from both.
+  (share, count) = each((1.0, 2), (1.000001, 2), (1.000003, 0))
+  expect locate(cameras, sightings, Options { min_distance: half * share }).used.size == count
 }
 
 test "a place that's infinitely far away is always far enough" {
