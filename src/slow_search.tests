@@ -15,6 +15,7 @@ pub fn largest_sets(
   rig: [Calibration],
   sightings: [Sighting],
   limit: F64,
+  min_distance: F64,
   min_views: Int,
 ) -> List<AgreeingSet> {
   indexes = List.filled_by(sightings.size, i => i)
@@ -25,7 +26,7 @@ pub fn largest_sets(
     for members in subsets {
       chosen = members.map(i => sightings[i])
       if chosen.size != size or Set.of(chosen.map(each => each.camera)).size != size { continue }
-      squared_error = least_error(rig, chosen, limit) else continue
+      squared_error = least_error(rig, chosen, limit, min_distance) else continue
       found.push(AgreeingSet { members, squared_error })
     }
 
@@ -69,10 +70,17 @@ fn Witness.excess(self, place: Place, limit: F64) -> F64 {
   (@error(place) - limit) * @toward(place).z
 }
 
-// Returns the least squared error of any place that's within the limit of every sighting, or none
-// if there's no such place. This is the ellipsoid method. Each step rules out half of a region that
-// holds the answer: the half where a rule is more broken, or else where the error is greater.
-fn least_error(rig: [Calibration], sightings: [Sighting], limit: F64) -> F64? {
+// This is over 0 for a place that's nearer to the camera than `min_distance`. That isn't convex, so
+// it's only asked of a place that's within the limit, where the sphere is as good as flat.
+fn Witness.shortfall(self, place: Place, min_distance: F64) -> F64 {
+  min_distance * place.z - @toward(place).length()
+}
+
+// Returns the least squared error of any place that's within the limit of every sighting and far
+// enough from its camera, or none if there's no such place. This is the ellipsoid method. Each step
+// rules out half of a region that holds the answer: the half where a rule is more broken, or else
+// where the error is greater.
+fn least_error(rig: [Calibration], sightings: [Sighting], limit: F64, min_distance: F64) -> F64? {
   witnesses = sightings.map(each => Witness.of(each, rig[each.camera], rig[sightings[0].camera]))
   var region = Ellipsoid {
     center: vec3(0.0, 0.0, 0.1),
@@ -92,6 +100,9 @@ fn least_error(rig: [Calibration], sightings: [Sighting], limit: F64) -> F64? {
       // No part of the region is within this limit.
       if witness.excess(place, limit) > 2.0 * region.spread(slope).length() { break }
       slope
+    } else if witnesses.first_where(each => each.shortfall(place, min_distance) > 0.0)
+        is some(witness) {
+      gradient(place, near => witness.shortfall(near, min_distance))
     } else {
       least = min(least else F64.infinity(), squared_error_at(witnesses, place))
       gradient(place, near => squared_error_at(witnesses, near))

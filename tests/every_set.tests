@@ -1,7 +1,7 @@
 // Compares `locate` with the slow model that tries every set of sightings.
 
 import random { Rng }
-import sightlines { Location, Options, Sighting, locate }
+import sightlines { Location, Options, Sighting, Vector, locate }
 import vectors { vec3 }
 import /src/reference { Calibration, any_mild_lens, picture_of, rotate }
 import /src/scenes { any_offset, any_point }
@@ -24,7 +24,16 @@ fn any_arc(edit rng: Rng, gap: F64) -> List<Calibration> {
 // The noise is up to six times the limit, so many sets only just agree or disagree. Two cameras
 // have two candidates, and the order is random.
 fn any_sightings(edit rng: Rng, rig: [Calibration], limit: F64) -> List<Sighting> {
-  (point, noise) = (any_point(edit rng, 0.5), limit * (0.5 + rng.float() * 5.5))
+  any_sightings_of(edit rng, rig, any_point(edit rng, 0.5), limit)
+}
+
+fn any_sightings_of(
+  edit rng: Rng,
+  rig: [Calibration],
+  point: Vector,
+  limit: F64,
+) -> List<Sighting> {
+  noise = limit * (0.5 + rng.float() * 5.5)
   var sightings = [0, 1, 2, 3, 4, rng.below(5), rng.below(5)].map(camera => {
     exact = picture_of(rig[camera].to_local(point), rig[camera].lens)
     Sighting { camera, pixel: exact + any_offset(edit rng, noise * rng.float().sqrt()) }
@@ -35,14 +44,15 @@ fn any_sightings(edit rng: Rng, rig: [Calibration], limit: F64) -> List<Sighting
 }
 
 fn expect_best_set(found: Location, rig: [Calibration], sightings: [Sighting], options: Options) {
-  possible = largest_sets(rig, sightings, options.max_error, options.min_views)
+  Options { max_error, min_distance, min_views, .. } = options
+  possible = largest_sets(rig, sightings, max_error, min_distance, min_views)
   if possible.is_empty() {
     expect found.estimate is :unknown and found.choice == :clear
     return
   }
 
   // Sets that only agree within 0.002% of the limit may go either way, as NOTES.md says.
-  sure = largest_sets(rig, sightings, options.max_error * (1.0 - 2e-5), options.min_views)
+  sure = largest_sets(rig, sightings, max_error * (1.0 - 2e-5), min_distance, min_views)
   if sure.map(set => set.members) != possible.map(set => set.members) { return }
 
   used = found.used.map(entry => entry.sighting)
@@ -51,7 +61,7 @@ fn expect_best_set(found: Location, rig: [Calibration], sightings: [Sighting], o
 
   var total = 0.0
   for entry in found.used { total += entry.error.powi(2) }
-  slack = 1e-4 * options.max_error.powi(2)
+  slack = 1e-4 * max_error.powi(2)
   expect total >= kept.squared_error - slack
   expect sure.all(set => total <= set.squared_error + slack)
 }
@@ -85,5 +95,22 @@ test "a direction is the best fit of the largest set that agrees" (seed: u32) {
   sightings = any_sightings(edit rng, rig, options.max_error)
   found = locate(rig.map(each => each.camera()), sightings, options)
   expect found.estimate is not :position(_)
+  expect_best_set(found, rig, sightings, options)
+}
+
+test "an answer is the best fit of the largest set that agrees far enough away" (seed: u32) {
+  var rng = random.new(seed)
+
+  // The first arc gives positions, and the second directions.
+  (gap, min_angle_degrees) = each((0.5, 1.0), (0.002, 15.0))
+  (rig, point, plain) = (any_arc(edit rng, gap), any_point(edit rng, 0.5), any_options(edit rng))
+  sightings = any_sightings_of(edit rng, rig, point, plain.max_error)
+
+  // The least distance is about that of one camera, as nearly as the limit can tell.
+  doubt = plain.max_error / 1000.0 / gap
+  distance = (rig[rng.below(5)].position() - point).length()
+  min_distance = distance * (1.0 + doubt * (rng.float() * 1.5 - 0.1))
+  options = Options { ..plain, min_angle_degrees, min_distance }
+  found = locate(rig.map(each => each.camera()), sightings, options)
   expect_best_set(found, rig, sightings, options)
 }
