@@ -1,9 +1,10 @@
 // A marker is at least `min_distance` from each camera that supports it.
 
-import random
+import math { tau }
+import random { Rng }
 import sightlines { Camera, Lens, Location, Options, Rejected, Sighting, Vector, locate }
 import vectors { vec2, vec3 }
-import /src/scenes { aimed, any_point, pixel_of }
+import /src/scenes { aimed, any_offset, any_point, origin, pixel_of }
 
 // The cameras' numbers. A and B are side by side, and C faces A.
 const a = 0
@@ -156,4 +157,53 @@ test "rays that cross too near still give a direction, if they also agree infini
   expect found.estimate is :direction(_)
   expect used_of(found) == [a, b]
   expect found.used.all(entry => entry.error.is_near(1.5 - 1500.0 / min_distance, 1e-4))
+}
+
+// Eight cameras in a ring, which see each other.
+fn ring() -> List<Camera> {
+  List.filled_by(8, i => {
+    angle = tau * F64(i) / 8.0
+    aimed(vec3(5.0 * angle.cos(), 5.0 * angle.sin(), 2.0), origin)
+  })
+}
+
+// Half of the views are hidden, and three in ten of the rest are on the light of a camera across
+// the ring. Also returns how many are on the marker.
+fn any_sightings_with_lights(edit rng: Rng, cameras: [Camera]) -> (List<Sighting>, Int) {
+  point = any_point(edit rng, 1.0)
+  var sightings = List<Sighting>(), good = 0
+  for i, camera in cameras {
+    if rng.chance(0.5) { continue }
+    is_good = rng.chance(0.7)
+    target = if is_good { point } else { cameras[(i + 3 + rng.below(3)) % 8].position }
+    pixel = pixel_of(camera, target) + any_offset(edit rng, rng.float())
+    sightings.push(Sighting { camera: i, pixel })
+    if is_good { good += 1 }
+  }
+
+  (sightings, good)
+}
+
+test "in a ring, a light puts no marker at a lens, and pushes out no good view" (seed: u32) {
+  var rng = random.new(seed)
+  (cameras, min_views) = (ring(), each(2, 3))
+  for _ in 0..20 {
+    (sightings, good) = any_sightings_with_lights(edit rng, cameras)
+    found = locate(cameras, sightings, Options { min_distance: 0.5, min_views })
+    if good >= min_views { expect found.used.size >= good }
+    for entry in found.used {
+      camera = cameras[sightings[entry.sighting].camera]
+      if found.estimate is :position(point) { expect (point - camera.position).length() >= 0.5 }
+    }
+
+    // Rays that meet at a lens can do so at any angle. Half a unit away, they only give a direction
+    // if they're almost in line.
+    if found.estimate is :direction(ray) {
+      expect found.used.all(entry => {
+        Sighting { camera, pixel } = sightings[entry.sighting]
+        cameras[camera].ray(pixel) is some(own)
+          and own.direction.cross(ray.direction).length() < 0.1
+      })
+    }
+  }
 }
