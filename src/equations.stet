@@ -68,6 +68,8 @@ fn Equations.best_within(self, bounds: [Bound], start: Change, axes: [Change]) -
     on_bound = start - across * (bound.slack + bound.rate.dot(start))
     others = axes[..steepest] + axes[steepest + 1..]
     along_bound = others.map(axis => axis - across * bound.rate.dot(axis))
+
+    // allow(deep-input): there are only three axes.
     change = try @best_within(bounds[..i], on_bound, along_bound)
   }
 

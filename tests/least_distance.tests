@@ -4,7 +4,7 @@ import math { tau }
 import random { Rng }
 import sightlines { Camera, Lens, Location, Options, Rejected, Sighting, Vector, locate }
 import vectors { vec2, vec3 }
-import /src/scenes { aimed, any_offset, any_point, origin, pixel_of }
+import /src/scenes { aimed, any_offset, any_point, origin, pixel_of, sightings_of }
 
 // The cameras' numbers. A and B are side by side, and C faces A.
 const a = 0
@@ -159,10 +159,10 @@ test "rays that cross too near still give a direction, if they also agree infini
   expect found.used.all(entry => entry.error.is_near(1.5 - 1500.0 / min_distance, 1e-4))
 }
 
-// Eight cameras in a ring, which see each other.
-fn ring() -> List<Camera> {
-  List.filled_by(8, i => {
-    angle = tau * F64(i) / 8.0
+// Cameras in a ring above the origin, which see each other.
+fn ring(count: Size) -> List<Camera> {
+  List.filled_by(count, i => {
+    angle = tau * F64(i) / F64(count)
     aimed(vec3(5.0 * angle.cos(), 5.0 * angle.sin(), 2.0), origin)
   })
 }
@@ -186,7 +186,7 @@ fn any_sightings_with_lights(edit rng: Rng, cameras: [Camera]) -> (List<Sighting
 
 test "in a ring, a light puts no marker at a lens, and pushes out no good view" (seed: u32) {
   var rng = random.new(seed)
-  (cameras, min_views) = (ring(), each(2, 3))
+  (cameras, min_views) = (ring(8), each(2, 3))
   for _ in 0..20 {
     (sightings, good) = any_sightings_with_lights(edit rng, cameras)
     found = locate(cameras, sightings, Options { min_distance: 0.5, min_views })
@@ -206,4 +206,26 @@ test "in a ring, a light puts no marker at a lens, and pushes out no good view" 
       })
     }
   }
+}
+
+test "a fit can be too near to a hundred cameras at once" {
+  var rng = random.new(1)
+  cameras = ring(100)
+  min_distance = (25.0 + 2.005 * 2.005).sqrt()
+  found = locate(cameras, sightings_of(edit rng, cameras, origin, 0.3), Options { min_distance })
+  expect found.used.size == 100
+  expect (position_of(found) - vec3(0.0, 0.0, -0.005)).length() < 1e-9
+}
+
+type CameraIndex = Int where 0 <= it <= 2
+
+test "any pixels and any least distance get an answer" (
+  pixels: [(CameraIndex, F64, F64)],
+  distance: F64,
+) {
+  sightings = on_marker() + pixels.map(((camera, x, y)) => seen(camera, x, y))
+  if not distance.is_finite() { return }
+  found = locate(studio(), sightings, Options { min_distance: distance.abs() })
+  expect found.used.size + found.rejected.size == sightings.size
+  if distance.abs() < 8.0 { expect found.used.size >= 2 }
 }
