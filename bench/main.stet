@@ -1,13 +1,22 @@
-// Times `locate` on rigs of several sizes, with the default options.
+// Times `locate` on rigs of several sizes, with the default options, and some with a least
+// distance.
 
 import math { tau }
 import random { Rng }
-import sightlines { Camera, Lens, Sighting, locate }
+import sightlines { Camera, Lens, Options, Sighting, locate }
 import vectors { vec2, vec3 }
 
 // `noise` is a standard deviation in pixels, and `mismatched` is the share of sightings that are
-// somewhere else altogether. Each camera also has `decoys` more of those.
-data Workload { cameras: Size, markers: Size, noise: F64, mismatched: F64, decoys: Size = 0 }
+// somewhere else altogether. Each camera also has `decoys` more of those. The cameras are about 6
+// from the markers.
+data Workload {
+  cameras: Size,
+  markers: Size,
+  noise: F64,
+  mismatched: F64,
+  decoys: Size = 0,
+  min_distance: F64 = 0.0,
+}
 
 const workloads = [
   Workload { cameras: 2, markers: 100_000, noise: 0.3, mismatched: 0.0 },
@@ -21,6 +30,12 @@ const workloads = [
   Workload { cameras: 100, markers: 20, noise: 1.0, mismatched: 0.2 },
   Workload { cameras: 1_000, markers: 3, noise: 0.3, mismatched: 0.2 },
   Workload { cameras: 1_000, markers: 3, noise: 1.0, mismatched: 0.2 },
+  Workload { cameras: 8, markers: 100_000, noise: 0.3, mismatched: 0.0, min_distance: 0.5 },
+  Workload { cameras: 8, markers: 20_000, noise: 0.3, mismatched: 0.2, min_distance: 0.5 },
+  Workload { cameras: 8, markers: 2_000, noise: 0.3, mismatched: 0.2, min_distance: 6.0 },
+  Workload { cameras: 100, markers: 10, noise: 0.3, mismatched: 0.2, min_distance: 6.0 },
+  Workload { cameras: 1_000, markers: 3, noise: 0.3, mismatched: 0.2, min_distance: 0.5 },
+  Workload { cameras: 1_000, markers: 1, noise: 0.3, mismatched: 0.2, min_distance: 6.0 },
 ]
 
 fn main() {
@@ -37,10 +52,11 @@ fn measure(edit rng: Rng, workload: Workload) {
   })
 
   markers = List.filled_by(workload.markers, _ => any_marker(edit rng, cameras, workload))
+  options = Options { min_distance: workload.min_distance }
   start = Clock.monotonic()
   var unfinished = 0
   for sightings in markers {
-    if locate(cameras, sightings).choice is :unfinished { unfinished += 1 }
+    if locate(cameras, sightings, options).choice is :unfinished { unfinished += 1 }
   }
 
   micros = (Clock.monotonic() - start).float_seconds() * 1e6 / F64(workload.markers)
