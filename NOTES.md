@@ -23,6 +23,7 @@ There are none.
 - It's measured in a straight line from a camera's position. A place at exactly that distance is far enough, give or take rounding, and so is one that's infinitely far away.
 - Views agree only if one place is within the error limit in each, and far enough from each of their cameras. That goes for the largest set, for ties and for `min_views`.
 - If the best fit is too near, but the same views also agree far enough away, they're all kept. The answer is the best fit among the places that are far enough.
+  - The search can miss those places if cameras on opposite sides leave only a sliver of room. At the default limit, that takes a marker within about 0.001% of the least distance from them. A wider limit makes it likelier: at 200 pixels, about 1 such rig in 1,000 loses a view with 0.1% of room.
 - A camera that isn't used puts no limit on the answer. If the answer is too near to it, each of its sightings that has a ray is rejected as `:out_of_view`, whatever its error.
 - Rays that point at each other along one line are parallel too.
 - What the error limit could explain is taken 1% wide. It's wider still near where a lens folds, and if it's over 0.01 radians.
