@@ -13,7 +13,7 @@ There are none.
 6. If a marker is on a ray and in another camera's picture, it's on the line that I'm told to search.
 7. No camera supports an answer that's nearer to it than my least distance. For a direction, that goes for the place that it points at.
 8. Views that agree only at a place that's too near never push out views that agree at a proper one.
-   - Finding the views that do agree is the same search as in rule 5, and can fall short in the same places.
+   - Finding the views that do agree is the same search as in rule 5, and can fall short in the same places. It can also miss a place that's only just far enough, as below.
 
 ## Other rules
 - The least angle is an option, 1 degree by default. Rays also count as parallel if the error limit alone could explain the angle between them.

@@ -69,7 +69,7 @@ The search is fast, and isn't exact. It can miss the largest set or the best fit
 ## Speed
 On one core, bench/main.stet measured 4 µs for a marker with 8 good views. With a fifth of the sightings mismatched, it was 55 µs for 8 views, 0.6 ms for 30, 6 ms for 100 and 0.5 s for 1,000. The time grows with the square of the sightings, and up to the cube if many are near the error limit. By 1,000 views the default trials often run out. With many candidates for each camera, they can run out at about 200 sightings, since making sure takes a trial for each pair.
 
-`min_distance` costs next to nothing until fits come too near. If it's about as large as the cameras' distance from the marker, or larger, a call can take 3 to 30 times as long as one with mismatches.
+`min_distance` costs next to nothing until fits come too near. If it's about as large as the cameras' distance from the marker, or larger, a call can take 3 to 70 times as long as one with mismatches.
 
 ## What's proved
 These hold for every call of `locate`. The error limit, the least distance, the rules on depth and the number of views are checked on every call, against the answer itself. What's proved is that no answer gets past those checks, whatever the search does.
