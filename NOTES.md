@@ -14,6 +14,10 @@ There are none.
 7. No camera supports an answer that's nearer to it than my least distance. For a direction, that goes for the place that it points at.
 8. Views that agree only at a place that's too near never push out views that agree at a proper one.
    - Finding the views that do agree is the same search as in rule 5, and can fall short in the same places. It can also miss a place that's only just far enough, as below.
+9. In a frame, no sighting supports two markers. Each is listed exactly once, under one marker or as left over.
+10. Every marker in a frame keeps the rules on cameras, error, distance and depth that a single marker does, which are 1, 3, 4 and 7.
+11. Unless the frame says that it ran out of trials, no marker is left among my leftover sightings.
+    - Whether views agree is decided by the same fit as in rule 5, and can fall short in the same places.
 
 ## Other rules
 - The least angle is an option, 1 degree by default. Rays also count as parallel if the error limit alone could explain the angle between them.
@@ -37,3 +41,12 @@ There are none.
 - So may views that could only agree within the rounding of the world's coordinates. They may also give only a direction.
 - A fit doesn't approach a camera closer than about 1/100,000 of the distance to the farthest camera in its set. A marker that's closer than that may lose a view, or be placed too far away.
 - The order of the sightings doesn't change the estimate.
+
+## Other rules for a frame
+- The largest agreeing set of views is the first marker, and of sets that are as large, the one with less squared error. The next is chosen likewise from the sightings that are still free. Markers are listed in that order, positions and directions alike.
+- A marker's estimate is the best fit of its own sightings, and is never unknown.
+- A dot that fits two markers goes to the earlier one.
+- A marker is tied only if a different agreeing set, of as many views, shares a sighting with it, and needs no sighting of a marker with more views.
+- A leftover sighting has no ray, or is outdone, or else has no agreement. It's outdone at the first marker that it's within the error limit of, and that uses another sighting from its camera.
+- The limit on trials is for each marker. A marker whose search ran out says unfinished, even if it's tied too. The frame says so as well, even if that search found no marker.
+- The order of the sightings changes neither the estimates nor their order.
