@@ -1,0 +1,36 @@
+import random
+import vectors { vec3 }
+import ./scenes { any_point, any_ring, origin, sightings_of, views_of }
+
+fn indexes(views: [View]) -> List<Int> { views.map(view => view.index) }
+
+test "a view's companions are its marker's other views, if there are enough" {
+  var rng = random.new(1)
+  cameras = any_ring(edit rng, 4)
+  low = sightings_of(edit rng, cameras, origin, 0.5)
+  high = sightings_of(edit rng, cameras, vec3(0.0, 0.0, 0.9), 0.5)
+
+  // The low marker has the even indexes.
+  views = views_of(cameras, (low + high).sorted_by(sighting => sighting.camera))
+  var pool = Pool.of(views, 2.0)
+  expect indexes(pool.companions(views[2], 4, Set())) == [0, 4, 6]
+  expect pool.companions(views[2], 5, Set()).is_empty()
+  expect indexes(pool.companions(views[2], 3, Set.of([4]))) == [0, 6]
+  expect pool.companions(views[2], 4, Set.of([4])).is_empty()
+
+  pool.remove(views[..2])
+  expect indexes(pool.companions(views[2], 2, Set())) == [4, 6]
+}
+
+test "a crowd hides none of a marker's views" (seed: u32) {
+  var rng = random.new(seed)
+  cameras = any_ring(edit rng, 6)
+  markers = List.filled_by(10, _ => sightings_of(edit rng, cameras, any_point(edit rng, 0.1), 2.0))
+
+  // A view's index is 10 times its camera's, plus its marker's.
+  views = views_of(cameras, markers.flatten().sorted_by(sighting => sighting.camera))
+  own = views.filter(view => view.index % 10 == 0)
+  first = own[rng.below(6)]
+  found = indexes(Pool.of(views, 2.0).companions(first, 6, Set()))
+  expect own.all(view => found.has(view.index) == (view.index != first.index))
+}
