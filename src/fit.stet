@@ -24,6 +24,9 @@ const damping = 1e-7
 // Some views, a spot that they all agree on, and the sum of their squared errors.
 pub data Fit { views: List<View>, spot: Spot, squared_error: F64 }
 
+// The better of two fits has the lower rank: more views, or as many with less error.
+pub fn Fit.rank(self) -> (Int, F64) { (-@views.size, @squared_error) }
+
 // Searches from `start` for the spot with the least squared error, among those that are within
 // `limit` pixels in every view, and far enough from each camera. Returns none if it finds none,
 // which means that the views disagree.

@@ -5,7 +5,7 @@ import ./cones { Cone, Stretch }
 import ./spot { View }
 
 // Each camera's views are next to each other, here and in every list that's returned.
-pub type Pool { dots: List<Dot>, limit: F64 }
+pub type Pool { dots: List<Dot>, indexes: Set<Int>, pub readonly limit: F64 }
 
 data Dot { view: View, cone: Cone }
 
@@ -13,11 +13,15 @@ data Dot { view: View, cone: Cone }
 data Crossing { dot: read Dot, stretch: Stretch }
 
 pub fn Pool.of(views: [View], limit: F64) -> Pool {
-  Pool { dots: views.map(view => Dot { view, cone: Cone.of(view, limit) }), limit }
+  dots = views.map(view => Dot { view, cone: Cone.of(view, limit) })
+  Pool { dots, indexes: Set.of(views.map(view => view.index)), limit }
 }
 
+pub fn Pool.has(self, view: View) -> Bool { @indexes.has(view.index) }
+
 pub fn Pool.remove(edit self, views: [View]) {
-  @dots.retain(dot => not views.any(view => view.index == dot.view.index))
+  for view in views { _ = @indexes.swap_remove(view.index) }
+  @dots.retain(dot => @indexes.has(dot.view.index))
 }
 
 // Returns every view that's in an agreeing set with `seed`, of at least `size` views, and perhaps
