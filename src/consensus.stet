@@ -141,4 +141,4 @@ fn Search.offer(edit self, take found: Fit) {
   if is_larger or found.squared_error < @best.squared_error { @best = found }
 }
 
-fn members(found: Fit) -> Set<Int> { Set.of(found.views.map(view => view.index)) }
+pub fn members(found: Fit) -> Set<Int> { Set.of(found.views.map(view => view.index)) }

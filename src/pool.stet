@@ -7,7 +7,11 @@ import ./spot { View }
 // Each camera's views are next to each other, here and in every list that's returned.
 pub type Pool { dots: List<Dot>, indexes: Set<Int>, pub readonly limit: F64 }
 
-data Dot { view: View, cone: Cone }
+pub data Dot { view: View, cone: Cone }
+
+pub fn Dot.may_agree_with(self, other: Dot) -> Bool {
+  @view.sighting.camera != other.view.sighting.camera and @cone.crossed_by(other.cone) is not none
+}
 
 // A dot whose cone crosses a seed's, and the part of the seed's cone that it crosses.
 data Crossing { dot: read Dot, stretch: Stretch }
@@ -19,14 +23,16 @@ pub fn Pool.of(views: [View], limit: F64) -> Pool {
 
 pub fn Pool.has(self, view: View) -> Bool { @indexes.has(view.index) }
 
+pub fn Pool.first(self) -> View? { @dots.first()?.view }
+
 pub fn Pool.remove(edit self, views: [View]) {
   for view in views { _ = @indexes.swap_remove(view.index) }
   @dots.retain(dot => @indexes.has(dot.view.index))
 }
 
-// Returns every view that's in an agreeing set with `seed`, of at least `size` views, and perhaps
+// Returns every dot that's in an agreeing set with `seed`, of at least `size` views, and perhaps
 // some that aren't. Sets that need one of the indexes in `barred` don't count.
-pub fn Pool.companions(self, seed: View, size: Int, barred: Set<Int>) -> List<View> {
+pub fn Pool.companions(self, seed: View, size: Int, barred: Set<Int>) -> List<Dot> {
   cone = Cone.of(seed, @limit)
   var crossings = List<Crossing>()
   for dot in @dots {
@@ -37,11 +43,11 @@ pub fn Pool.companions(self, seed: View, size: Int, barred: Set<Int>) -> List<Vi
 
   // The first test is far quicker, and leaves little for the second.
   at_one_depth = with_partners(crossings, size, (a, b) => a.stretch.overlaps(b.stretch))
-  with_partners(at_one_depth, size, may_share_set).map(each => each.dot.view)
+  with_partners(at_one_depth, size, may_share_set).map(each => each.dot)
 }
 
 fn may_share_set(a: Crossing, b: Crossing) -> Bool {
-  a.stretch.overlaps(b.stretch) and a.dot.cone.crossed_by(b.dot.cone) is not none
+  a.stretch.overlaps(b.stretch) and a.dot.may_agree_with(b.dot)
 }
 
 // Drops crossings until each that's left has partners in enough cameras for a set of `size`.

@@ -2,7 +2,7 @@ import random
 import vectors { vec3 }
 import ./scenes { any_point, any_ring, origin, sightings_of, views_of }
 
-fn indexes(views: [View]) -> List<Int> { views.map(view => view.index) }
+fn indexes(dots: [Dot]) -> List<Int> { dots.map(dot => dot.view.index) }
 
 test "a view's companions are its marker's other views, if there are enough" {
   var rng = random.new(1)

@@ -51,7 +51,7 @@ fn from_pairs_with(seed: View, pool: Pool, min_views: Int) -> Fit? {
 
 // Returns the first set of at least `size` views that a pair with `seed` leads to.
 fn grown_from(seed: View, pool: Pool, size: Int) -> Fit? {
-  companions = pool.companions(seed, size, Set())
+  companions = pool.companions(seed, size, Set()).map(dot => dot.view)
   views = [seed] + companions
   for view in companions {
     pair = fit_afresh([seed, view], pool.limit) else continue
