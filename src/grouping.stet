@@ -1,0 +1,78 @@
+// Sorts a frame's views into groups, one for each marker.
+//
+// The rule is to take the best set that agrees, again and again. A set that's better than every set
+// it shares a view with is taken sooner or later, whatever happens elsewhere. So this takes such
+// sets as it finds them, and puts them in order afterward. That keeps each marker's trials from
+// growing with the size of the frame.
+
+import ./consensus { Choice }
+import ./fit { Fit }
+import ./pool { Pool }
+import ./proposals { Proposals }
+import ./rivals { Trials, any_set, has_rival, improve }
+import ./spot { View }
+
+pub data Group { fit: Fit, choice: Choice }
+
+// The groups share no view, and the best comes first.
+pub data Grouping { groups: List<Group>, is_unfinished: Bool }
+
+// Each camera's views have to be next to each other. `max_trials` is for each group, and once more
+// to make sure that none is left.
+pub fn group(views: [View], limit: F64, min_views: Int, max_trials: Int) -> Grouping {
+  pool = Pool.of(views, limit)
+  var free = copy pool, proposals = Proposals.of(views, min_views)
+  var picks = List<Pick>(), may_have_more = false
+  loop {
+    var trials = Trials { left: max_trials }, is_unfinished = false
+    first = next_start(edit proposals, edit free, min_views, edit trials) catch _ {
+      may_have_more = true
+      break
+    }
+
+    var best = first else break
+    improve(edit best, free, edit trials) catch _ { is_unfinished = true }
+    free.remove(best.views)
+    picks.push(Pick { fit: best, trials, is_unfinished })
+  }
+
+  picks.sort_by(pick => pick.fit.rank())
+  groups = with_choices(picks, pool)
+  Grouping {
+    is_unfinished: may_have_more or groups.any(each => each.choice is :unfinished),
+    groups,
+  }
+}
+
+fn next_start(
+  edit proposals: Proposals,
+  edit free: Pool,
+  min_views: Int,
+  edit trials: Trials,
+) -> Fit? {
+  proposals.next(free) else any_set(edit free, min_views, edit trials)
+}
+
+// A set that's been taken, and what its search has left to look for a tie with.
+data Pick { fit: Fit, trials: Trials, is_unfinished: Bool }
+
+// A rival may use any view but those of larger groups. The picks have to be in order.
+fn with_choices(picks: [Pick], take pool: Pool) -> List<Group> {
+  var groups = List<Group>()
+  for peers in picks.chunks_by(pick => pick.fit.views.size) {
+    for pick in peers {
+      groups.push(Group { fit: pick.fit, choice: pick.choice(pool) })
+    }
+
+    pool.remove(peers.flat_map(pick => pick.fit.views))
+  }
+
+  groups
+}
+
+fn Pick.choice(self, pool: Pool) -> Choice {
+  if @is_unfinished { return :unfinished }
+  var trials = @trials
+  is_tied = has_rival(@fit, pool, edit trials) catch _ { return :unfinished }
+  if is_tied { :tied } else { :clear }
+}
