@@ -144,16 +144,14 @@ pub fn locate(cameras: [Camera], sightings: [Sighting], options: Options = Optio
     }
   }
 
-  check_input(cameras, sightings, options)
-  directions = sightings.map(each => cameras[each.camera].ray(each.pixel)?.direction)
-  marker = Marker { cameras, sightings, directions, options }
-  views = marker.sorted_views()
+  input = Input.of(cameras, sightings, options)
+  views = input.sorted_views()
   limit = options.max_error
-  first = consensus.from_pairs(views, limit) else return marker.as_unknown(:clear)
+  first = consensus.from_pairs(views, limit) else return input.as_unknown(:clear)
   (best, choice) = consensus.largest(views, first, limit, options.min_views, options.max_trials)
-  marker.as_position(best.spot_for_position(limit), choice)
-    else marker.as_direction(best.spot, choice)
-    else marker.as_unknown(choice)
+  input.as_position(best.spot_for_position(limit), choice)
+    else input.as_direction(best.spot, choice)
+    else input.as_unknown(choice)
 }
 
 // Returns where in a camera's picture to look for something that's on a ray. The ray may come from
@@ -302,15 +300,21 @@ fn check_input(cameras: [Camera], sightings: [Sighting], options: Options) fails
 }
 
 // One call's checked input, with the direction of each sighting that has a ray.
-type Marker { cameras: [Camera], sightings: [Sighting], directions: [Vector?], options: Options }
+type Input { cameras: [Camera], sightings: [Sighting], directions: List<Vector?>, options: Options }
   claim @options.max_error < F64.infinity()
   claim @directions.size == @sightings.size
   claim every sighting in @sightings { 0 <= sighting.camera < @cameras.size }
   claim every i, each in @directions { identical(each, direction_of(@cameras, @sightings, i)) }
 
+fn Input.of(cameras: [Camera], sightings: [Sighting], options: Options) -> Input fails LocateError {
+  check_input(cameras, sightings, options)
+  directions = sightings.map(each => cameras[each.camera].ray(each.pixel)?.direction)
+  Input { cameras, sightings, directions, options }
+}
+
 // The search needs each camera's views together. Sorting them fully also keeps the answer from
 // depending on the caller's order.
-fn Marker.sorted_views(self) -> List<View> {
+fn Input.sorted_views(self) -> List<View> {
   var views = List<View>()
   for index, sighting in @sightings {
     direction = @directions[index] else continue
@@ -323,7 +327,7 @@ fn Marker.sorted_views(self) -> List<View> {
 }
 
 // Returns none unless enough views support the spot's position, and two of them give it a depth.
-fn Marker.as_position(self, spot: Spot, choice: Choice) -> Location? {
+fn Input.as_position(self, spot: Spot, choice: Choice) -> Location? {
   claim if result is some(found) {
     has_pair_with_depth(@cameras, @sightings, found.used, @options)
   }
@@ -334,18 +338,13 @@ fn Marker.as_position(self, spot: Spot, choice: Choice) -> Location? {
   }
 
   point = try spot.position()
-  expected = List.filled_by(@sightings.size, i => {
-    camera = @cameras[@sightings[i].camera]
-    is_far_enough = (point - camera.position).length() >= @options.min_distance
-    expect_at(camera.project(point), is_far_enough, @directions[i])
-  })
-
+  expected = List.filled_by(@sightings.size, i => @expect_point(i, point))
   Verdicts { used, rejected } = judge(@sightings, expected, @options.max_error)
   if used.size < @options.min_views or not @has_depth(used) { return none }
   Location { estimate: :position(point), used, rejected, choice }
 }
 
-fn Marker.has_depth(self, used: [Used]) -> Bool {
+fn Input.has_depth(self, used: [Used]) -> Bool {
   proved require every entry in used { 0 <= entry.sighting < @sightings.size }
   proved require every entry in used { @directions[entry.sighting] is not none }
 
@@ -371,7 +370,7 @@ fn Marker.has_depth(self, used: [Used]) -> Bool {
 }
 
 // Returns none unless enough views support the spot.
-fn Marker.as_direction(self, spot: Spot, choice: Choice) -> Location? {
+fn Input.as_direction(self, spot: Spot, choice: Choice) -> Location? {
   claim if result is some(found) {
     found.estimate is :direction(ray)
       and starts_at_lowest_camera(@cameras, @sightings, found.used, ray)
@@ -384,25 +383,41 @@ fn Marker.as_direction(self, spot: Spot, choice: Choice) -> Location? {
 
   // A negative nearness would be a place behind the cameras, which they'd seem to see.
   if not spot.nearness >= 0.0 { return none }
-  expected = List.filled_by(@sightings.size, i => {
-    camera = @cameras[@sightings[i].camera]
-    pixel = camera.project_direction(spot.seen_from(camera.position))
-    expect_at(pixel, spot.is_beyond(camera.position, @options.min_distance), @directions[i])
-  })
-
+  expected = List.filled_by(@sightings.size, i => @expect_spot(i, spot))
   Verdicts { used, rejected } = judge(@sightings, expected, @options.max_error)
   if used.size < @options.min_views { return none }
-  lowest = try used.min_by(entry => @sightings[entry.sighting].camera)
-  origin = @cameras[@sightings[lowest.sighting].camera].position
-  ray = Ray { origin, direction: try spot.seen_from(origin).normalize() }
-  Location { estimate: :direction(ray), used, rejected, choice }
+  Location { estimate: :direction(try @ray_to(spot, used)), used, rejected, choice }
 }
 
-fn Marker.as_unknown(self, choice: Choice) -> Location {
+fn Input.ray_to(self, spot: Spot, used: [Used]) -> Ray? {
+  proved require every entry in used { 0 <= entry.sighting < @sightings.size }
+
+  lowest = try used.min_by(entry => @sightings[entry.sighting].camera)
+  origin = @cameras[@sightings[lowest.sighting].camera].position
+  Ray { origin, direction: try spot.seen_from(origin).normalize() }
+}
+
+fn Input.as_unknown(self, choice: Choice) -> Location {
   expected =
     @directions.map(each => Expected.nowhere(if each is none { :no_ray } else { :no_agreement }))
   Verdicts { used, rejected } = judge(@sightings, expected, @options.max_error)
   Location { estimate: :unknown, used, rejected, choice }
+}
+
+fn Input.expect_point(self, index: Int, point: Vector) -> Expected {
+  proved require 0 <= index < @sightings.size
+
+  camera = @cameras[@sightings[index].camera]
+  is_far_enough = (point - camera.position).length() >= @options.min_distance
+  expect_at(camera.project(point), is_far_enough, @directions[index])
+}
+
+fn Input.expect_spot(self, index: Int, spot: Spot) -> Expected {
+  proved require 0 <= index < @sightings.size
+
+  camera = @cameras[@sightings[index].camera]
+  pixel = camera.project_direction(spot.seen_from(camera.position))
+  expect_at(pixel, spot.is_beyond(camera.position, @options.min_distance), @directions[index])
 }
 
 fn expect_at(pixel: Pixel?, is_far_enough: Bool, direction: Vector?) -> Expected {
