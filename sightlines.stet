@@ -4,10 +4,13 @@ pub module
 
 must only panic explicitly
 
+part frame
+
 import ./src/camera
 import ./src/consensus
 import ./src/depth { Beam, fix_depth, keeps_depth_rules }
 import ./src/epipolar
+import ./src/grouping { Group, Grouping }
 import ./src/lens
 import ./src/spot { Spot, View }
 import ./src/verdicts {

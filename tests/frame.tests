@@ -1,0 +1,160 @@
+// Small frames whose markers, ties and leftovers are known.
+
+import sightlines {
+  Camera, Frame, Leftover, LeftoverReason, Lens, Marker, Options, Sighting, Vector, locate_frame,
+}
+import vectors { vec2, vec3 }
+import /src/scenes { aimed, origin }
+
+// The cameras' numbers. A and B are side by side, C faces A, and D looks across them.
+const a = 0
+const b = 1
+const c = 2
+const d = 3
+
+fn studio() -> List<Camera> {
+  lens = Lens { width: 1920, height: 1080, fx: 1000.0, fy: 1000.0, cx: 960.0, cy: 540.0 }
+  [(5.0, 0.0, 0.0), (5.0, 3.0, 3.0), (-5.0, 0.0, 0.0), (0.0, -5.0, 0.0)].map(((x, y, aim)) => {
+    aimed(vec3(x, y, 2.0), vec3(0.0, aim, 2.0), lens)
+  })
+}
+
+fn seen(camera: Int, x: F64, y: F64) -> Sighting { Sighting { camera, pixel: vec2(x, y) } }
+
+const middle: Vector = vec3(0.0, 0.0, 1.0)
+
+// These are on a marker at `middle`.
+fn the_three() -> List<Sighting> {
+  [seen(a, 960.0, 740.0), seen(b, 360.0, 740.0), seen(c, 960.0, 740.0)]
+}
+
+fn finished(sightings: [Sighting], options: Options = Options {}) -> Frame {
+  frame = locate_frame(studio(), sightings, options) catch e { panic("{e}") }
+  expect not frame.is_unfinished
+  frame
+}
+
+fn sets(frame: Frame) -> List<List<Int>> {
+  frame.markers.map(marker => marker.used.map(entry => entry.sighting))
+}
+
+fn choices(frame: Frame) -> List<sightlines.Choice> { frame.markers.map(marker => marker.choice) }
+
+fn left(sighting: Int, reason: LeftoverReason) -> Leftover { Leftover { sighting, reason } }
+
+fn is_at(marker: Marker, point: Vector) -> Bool {
+  marker.estimate is :position(found) and (found - point).length() < 0.001
+}
+
+fn is_from_a_toward(marker: Marker, direction: Vector) -> Bool {
+  marker.estimate is :direction(ray)
+    and ray.origin == studio()[a].position
+    and (ray.direction - direction).length() < 0.001
+}
+
+test "two markers are found, and the other sightings are left over" {
+  second = [seen(a, 1160.0, 440.0), seen(b, 560.0, 441.0), seen(c, 760.0, 440.0)]
+  frame = finished(the_three() + second + [seen(c, 100.0, 100.0), seen(a, F64.nan(), 0.0)])
+  expect sets(frame) == [[0, 1, 2], [3, 4, 5]]
+  expect is_at(frame.markers[0], middle)
+  expect is_at(frame.markers[1], vec3(-0.0016, 0.9998, 2.4984))
+  expect choices(frame) == [:clear, :clear]
+  expect frame.leftovers == [left(6, :no_agreement), left(7, :no_ray)]
+}
+
+test "two cameras that could pair their dots either way tie both markers, and a third settles it" {
+  pairs = the_three()[..2] + [seen(a, 1160.0, 741.0), seen(b, 560.0, 742.0)]
+  frame = finished(pairs)
+  expect sets(frame) == [[0, 1], [2, 3]]
+  expect is_at(frame.markers[0], middle)
+  expect is_at(frame.markers[1], vec3(0.0, 1.0, 0.9925))
+  expect choices(frame) == [:tied, :tied]
+
+  settled = finished(pairs + [seen(c, 960.0, 740.0), seen(c, 760.0, 741.0)])
+  expect sets(settled) == [[0, 1, 4], [2, 3, 5]]
+  expect is_at(settled.markers[0], middle)
+  expect is_at(settled.markers[1], vec3(0.0023, 1.0003, 0.9935))
+  expect choices(settled) == [:clear, :clear]
+}
+
+test "a dot that fits two markers goes to the earlier one" {
+  sightings = the_three() + [seen(d, 960.0, 740.0), seen(b, 210.0, 740.0), seen(d, 1160.0, 700.0)]
+  frame = finished(sightings)
+  expect sets(frame) == [[0, 1, 2, 3], [4, 5]]
+  expect is_at(frame.markers[0], middle)
+  expect is_at(frame.markers[1], vec3(1.0, 0.0, 1.2))
+  expect choices(frame) == [:clear, :clear]
+
+  strict = finished(sightings, Options { min_views: 3 })
+  expect sets(strict) == [[0, 1, 2, 3]]
+  expect strict.leftovers == [left(4, :no_agreement), left(5, :no_agreement)]
+}
+
+test "a spare sighting ties its marker, and is outdone there" {
+  frame = finished(the_three() + [seen(a, 961.0, 740.0)])
+  expect sets(frame) == [[0, 1, 2]]
+  expect is_at(frame.markers[0], middle)
+  expect choices(frame) == [:tied]
+  expect frame.leftovers == [left(3, :outdone(0))]
+}
+
+test "a camera's light only makes a marker if there's no least distance" {
+  sightings = the_three() + [seen(a, 960.0, 540.0), seen(c, 300.0, 900.0)]
+  frame = finished(sightings, Options { min_distance: 0.5 })
+  expect sets(frame) == [[0, 1, 2]]
+  expect is_at(frame.markers[0], middle)
+  expect choices(frame) == [:clear]
+  expect frame.leftovers == [left(3, :no_agreement), left(4, :no_agreement)]
+
+  lax = finished(sightings)
+  expect sets(lax) == [[0, 1, 2], [3, 4]]
+  expect is_from_a_toward(lax.markers[1], vec3(-1.0, 0.0, 0.0))
+}
+
+test "parallel rays give a direction" {
+  frame = finished(the_three() + [seen(a, 1160.0, 440.0), seen(b, 1160.0, 440.0)])
+  expect sets(frame) == [[0, 1, 2], [3, 4]]
+  expect is_at(frame.markers[0], middle)
+  expect is_from_a_toward(frame.markers[1], vec3(-0.9759, 0.1952, 0.0976))
+  expect choices(frame) == [:clear, :clear]
+}
+
+test "too few sightings give no markers" {
+  expect finished([]) == Frame { markers: [], leftovers: [], is_unfinished: false }
+
+  frame = finished(the_three()[..1])
+  expect frame.markers.is_empty()
+  expect frame.leftovers == [left(0, :no_agreement)]
+}
+
+test "a bad option or camera index fails the call" {
+  expect locate_frame(studio(), [], Options { max_error: 0.0 }) fails :bad_max_error
+  expect locate_frame(studio(), [], Options { min_angle_degrees: 91.0 }) fails :bad_min_angle
+  expect locate_frame(studio(), [], Options { min_views: 1 }) fails :bad_min_views
+  expect locate_frame(studio(), [], Options { max_trials: -1 }) fails :bad_max_trials
+  expect locate_frame(studio(), [], Options { min_distance: -1.0 }) fails :bad_min_distance
+  expect locate_frame(studio(), the_three() + [seen(4, 0.0, 0.0)]) fails :no_such_camera(3)
+}
+
+test "a direction with less error comes before a position, and can outdo a sighting" {
+  star = [seen(a, 1160.0, 440.0), seen(b, 1160.0, 440.0), seen(b, 1160.0, 441.0)]
+  frame = finished([seen(a, 960.0, 740.0), seen(b, 360.0, 741.0)] + star)
+  expect sets(frame) == [[2, 3], [0, 1]]
+  expect frame.markers[0].estimate is :direction(_)
+  expect choices(frame) == [:tied, :clear]
+  expect frame.leftovers == [left(4, :outdone(0))]
+}
+
+test "spare sightings can agree on a twin, and a sighting that's near both is outdone at the first" {
+  twin = [seen(a, 961.0, 740.0), seen(b, 361.0, 740.0)]
+  frame = finished(the_three() + twin + [seen(a, 961.0, 741.0)])
+  expect sets(frame) == [[0, 1, 2], [3, 4]]
+  expect frame.leftovers == [left(5, :outdone(0))]
+}
+
+test "a marker whose search runs out says so, as does its frame" {
+  frame = locate_frame(studio(), the_three() + [seen(a, 961.0, 740.0)], Options { max_trials: 0 })
+  expect choices(frame) == [:unfinished]
+  expect frame.is_unfinished
+  expect frame.markers[0].used.size == 3
+}
