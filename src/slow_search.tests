@@ -36,6 +36,64 @@ pub fn largest_sets(
   []
 }
 
+// Returns every set of at least `min_views` cameras that agrees. To keep that in reach for a frame,
+// a set is only tried if it agrees without its last sighting, and each pair in it agrees.
+pub fn agreeing_sets(
+  rig: [Calibration],
+  sightings: [Sighting],
+  limit: F64,
+  min_distance: F64,
+  min_views: Int,
+) -> List<AgreeingSet> {
+  var found = List<AgreeingSet>(), pairs = Set<(Int, Int)>()
+  var smaller =
+    List.filled_by(sightings.size, i => AgreeingSet { members: [i], squared_error: 0.0 })
+  for size in 2..rig.size + 1 {
+    var larger = List<AgreeingSet>()
+    for set in smaller {
+      for next in set.members[size - 2] + 1..sightings.size {
+        if set.members.any(i => sightings[i].camera == sightings[next].camera) { continue }
+        if size > 2 and not set.members.all(i => pairs.has((i, next))) { continue }
+        members = set.members + [next]
+        chosen = members.map(i => sightings[i])
+        squared_error = least_error(rig, chosen, limit, min_distance) else continue
+        if size == 2 { pairs.add((members[0], next)) }
+        larger.push(AgreeingSet { members, squared_error })
+      }
+    }
+
+    if size >= min_views { found.extend(larger) }
+    smaller = larger
+  }
+
+  found
+}
+
+pub data ModelMarker { set: AgreeingSet, is_tied: Bool }
+
+// Returns a frame's markers, given every set that agrees, by the rules just as they're worded.
+pub fn markers_among(sets: [AgreeingSet]) -> List<ModelMarker> {
+  var taken = List<AgreeingSet>()
+  loop {
+    free = sets.filter(set => not taken.any(earlier => shares(earlier, set)))
+    taken.push(free.min_by(set => (-set.members.size, set.squared_error)) else break)
+  }
+
+  taken.map(own => {
+    larger = taken.filter(other => other.members.size > own.members.size)
+    is_tied = sets.any(rival => {
+      rival.members != own.members
+        and rival.members.size == own.members.size
+        and shares(rival, own)
+        and not larger.any(other => shares(other, rival))
+    })
+
+    ModelMarker { set: own, is_tied }
+  })
+}
+
+pub fn shares(a: AgreeingSet, b: AgreeingSet) -> Bool { a.members.any(i => b.members.has(i)) }
+
 // A place, as the first camera sees it. x and y are its slope, and z is 1 over its depth, so that a
 // place that's infinitely far away is included.
 type Place = Vec3<F64>

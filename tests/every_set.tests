@@ -1,11 +1,11 @@
-// Compares `locate` with the slow model that tries every set of sightings.
+// Compares `locate` and `locate_frame` with the slow model that tries every set of sightings.
 
 import random { Rng }
-import sightlines { Location, Options, Sighting, Vector, locate }
+import sightlines { Frame, Location, Options, Sighting, Vector, locate, locate_frame }
 import vectors { vec3 }
 import /src/reference { Calibration, any_mild_lens, picture_of, rotate }
 import /src/scenes { any_offset, any_point }
-import /src/slow_search { largest_sets }
+import /src/slow_search { agreeing_sets, largest_sets, markers_among }
 
 // Returns five cameras that are about `gap` radians apart on an arc, and see the origin.
 fn any_arc(edit rng: Rng, gap: F64) -> List<Calibration> {
@@ -113,4 +113,63 @@ test "an answer is the best fit of the largest set that agrees far enough away" 
   options = Options { ..plain, min_angle_degrees, min_distance }
   found = locate(rig.map(each => each.camera()), sightings, options)
   expect_best_set(found, rig, sightings, options)
+}
+
+// Three markers that are so close together that their dots mix, with a third of the views hidden.
+fn any_frame(edit rng: Rng, rig: [Calibration], center: Vector, limit: F64) -> List<Sighting> {
+  (spread, noise) = (limit * 0.006 * (1.0 + rng.float() * 9.0), limit * (0.3 + rng.float() * 2.0))
+  var sightings = List<Sighting>()
+  for _ in 0..3 {
+    point = center + any_point(edit rng, spread)
+    for camera, each in rig {
+      if rng.chance(0.33) { continue }
+      offset = any_offset(edit rng, noise * rng.float().sqrt())
+      pixel = picture_of(each.to_local(point), each.lens) + offset
+      sightings.push(Sighting { camera, pixel })
+    }
+  }
+
+  rng.shuffle(edit sightings)
+  sightings
+}
+
+fn expect_best_markers(frame: Frame, rig: [Calibration], sightings: [Sighting], options: Options) {
+  Options { max_error, min_distance, min_views, .. } = options
+  possible = markers_among(agreeing_sets(rig, sightings, max_error, min_distance, min_views))
+
+  // As above, sets that only just agree may go either way.
+  tighter = max_error * (1.0 - 2e-5)
+  sure = markers_among(agreeing_sets(rig, sightings, tighter, min_distance, min_views))
+  outline = possible.map(marker => (marker.set.members, marker.is_tied))
+  if sure.map(marker => (marker.set.members, marker.is_tied)) != outline { return }
+
+  expect not frame.is_unfinished
+  expect outline
+    == frame.markers.map(each => (each.used.map(entry => entry.sighting), each.choice == :tied))
+
+  slack = 1e-4 * max_error.powi(2)
+  for i, marker in frame.markers {
+    var total = 0.0
+    for entry in marker.used { total += entry.error.powi(2) }
+    expect possible[i].set.squared_error - slack <= total <= sure[i].set.squared_error + slack
+  }
+}
+
+test "a frame has the markers, the order and the ties that the rules give" (seed: u32) {
+  set_time_limit(120s)
+  var rng = random.new(seed)
+
+  // The first arc gives positions, and the second directions.
+  (gap, min_angle_degrees) = each((0.5, 1.0), (0.002, 15.0))
+  (rig, center, plain) = (any_arc(edit rng, gap), any_point(edit rng, 0.5), any_options(edit rng))
+  sightings = any_frame(edit rng, rig, center, plain.max_error)
+  min_distance = if each(false, true) {
+    (rig[rng.below(5)].position() - center).length()
+  } else {
+    0.0
+  }
+
+  options = Options { ..plain, min_angle_degrees, min_distance }
+  frame = locate_frame(rig.map(each => each.camera()), sightings, options)
+  expect_best_markers(frame, rig, sightings, options)
 }
