@@ -4,7 +4,7 @@ import sightlines {
   Camera, Frame, Leftover, LeftoverReason, Lens, Marker, Options, Sighting, Vector, locate_frame,
 }
 import vectors { vec2, vec3 }
-import /src/scenes { aimed, origin }
+import /src/scenes { aimed }
 
 // The cameras' numbers. A and B are side by side, C faces A, and D looks across them.
 const a = 0
@@ -157,4 +157,19 @@ test "a marker whose search runs out says so, as does its frame" {
   expect choices(frame) == [:unfinished]
   expect frame.is_unfinished
   expect frame.markers[0].used.size == 3
+}
+
+type CameraIndex = Int where 0 <= it < 4
+
+test "any pixels, limit and least distance get an answer" (
+  pixels: [(CameraIndex, F64, F64)],
+  limit: F64,
+  distance: F64,
+) {
+  if not (limit.is_finite() and limit != 0.0 and distance.is_finite()) { return }
+  sightings = the_three() + pixels.map(((camera, x, y)) => seen(camera, x, y))
+  options = Options { max_error: limit.abs(), min_distance: distance.abs(), max_trials: 100 }
+  frame = locate_frame(studio(), sightings, options)
+  listed = sets(frame).flatten() + frame.leftovers.map(entry => entry.sighting)
+  expect listed.sorted() == List.filled_by(sightings.size, i => i)
 }

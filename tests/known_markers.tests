@@ -1,7 +1,7 @@
 // No sighting of a real marker is lost, and a position fits at least as well as the marker does.
 
 import random
-import sightlines { Options, locate }
+import sightlines { Options, locate, locate_frame }
 import vectors { vec3 }
 import /src/rigs { Style, any_rig }
 
@@ -94,4 +94,20 @@ test "a pocket that a single step away once missed" {
   rig = any_rig(edit rng, Style { farthest: 1.0, limit: 20.0 })
   options = Options { max_error: 20.0, min_distance: 0.99999 }
   expect locate(rig.cameras, rig.sightings, options).used.size == rig.cameras.size
+}
+
+test "a frame keeps every view of a marker in an awkward rig too" (seed: u32) {
+  style = each(
+    Style { limit: 20.0, off_axis: 0.98, farthest: 30.0 },
+    Style { farthest: 30_000.0 },
+    Style { is_in_line: true, is_at_limit: true, farthest: 1_000.0 },
+    Style { limit: 1e-6, farthest: 1_000.0 },
+    Style { marker: vec3(0.6, 0.64, 0.48) * 1e10 },
+  )
+
+  var rng = random.new(seed)
+  rig = any_rig(edit rng, style)
+  min_distance = each(0.0, 0.999) * rig.nearest_distance(style.marker)
+  frame = locate_frame(rig.cameras, rig.sightings, Options { max_error: style.limit, min_distance })
+  expect frame.markers.map(marker => marker.used.size) == [rig.cameras.size]
 }
