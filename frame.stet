@@ -37,25 +37,136 @@ pub fn locate_frame(
   sightings: [Sighting],
   options: Options = Options {},
 ) -> Frame fails LocateError {
+  claim succeeds == is_good_input(cameras, sightings, options)
+
+  // Each sighting is listed exactly once, under one marker or as left over.
+  claim if succeeds { share_no_sighting(result.markers) }
+  claim if succeeds {
+    lists_the_rest(result.leftovers, result.markers, sightings.size)
+  }
+
+  claim if succeeds {
+    every marker in result.markers { has_enough_cameras(marker.used, sightings, options) }
+  }
+
+  claim if succeeds {
+    every marker in result.markers {
+      any target: Target { stands_at(cameras, sightings, marker, target, options) }
+    }
+  }
+
+  claim if succeeds {
+    every entry in result.leftovers {
+      (entry.reason is :no_ray) == (direction_of(cameras, sightings, entry.sighting) is none)
+        and if entry.reason is :outdone(first) { 0 <= first < result.markers.size }
+    }
+  }
+
+  claim if succeeds {
+    every index, marker in result.markers {
+      any target: Target {
+        stands_at(cameras, sightings, marker, target, options) and every entry in result.leftovers {
+          fits_marker(
+            entry.reason,
+            index,
+            outdoes(cameras, sightings, marker, target, entry.sighting, options),
+          )
+        }
+      }
+    }
+  }
+
   input = Input.of(cameras, sightings, options)
   Grouping { groups, is_unfinished } =
     grouping.group(input.sorted_views(), options.max_error, options.min_views, options.max_trials)
 
-  var placed = List<Placed>(), taken = Set<Int>()
-  for group in groups {
-    next = input.place(group, taken)
-    for entry in next.marker.used { taken.add(entry.sighting) }
-    placed.push(next)
-  }
+  (placed, taken) = input.place_all(groups)
+  leftovers = input.leftovers(placed, taken)
+  Frame { markers: placed.map(each => each.marker), leftovers, is_unfinished }
+}
 
-  var leftovers = List<Leftover>()
-  for i in 0..sightings.size {
-    if not taken.has(i) {
-      leftovers.push(Leftover { sighting: i, reason: input.why_left(i, placed) })
+spec fn uses(marker: Marker, index: Int) -> Bool {
+  any entry in marker.used { entry.sighting == index }
+}
+
+spec fn share_no_sighting(markers: [Marker]) -> Bool {
+  every i, marker in markers {
+    every earlier in markers[..i] {
+      every entry in marker.used { not uses(earlier, entry.sighting) }
     }
   }
+}
 
-  Frame { markers: placed.map(each => each.marker), leftovers, is_unfinished }
+// The leftovers are just the sightings that no marker uses, once each and in order.
+spec fn lists_the_rest(leftovers: [Leftover], markers: [Marker], count: Int) -> Bool {
+  (every i in 1..leftovers.size { leftovers[i - 1].sighting < leftovers[i].sighting })
+    and (every entry in leftovers { 0 <= entry.sighting < count })
+    and every i in 0..count {
+      (any entry in leftovers { entry.sighting == i })
+        != (any marker in markers { uses(marker, i) })
+    }
+}
+
+// There are at least `min_views` sightings, each from a different camera, in the caller's order.
+spec fn has_enough_cameras(used: [Used], sightings: [Sighting], options: Options) -> Bool {
+  used.size >= options.min_views and has_distinct_cameras(used, sightings) and is_in_order(used, [])
+}
+
+// The marker's estimate is the target, or points at it, and keeps the rules on error, distance and
+// depth that `locate` claims of its own.
+spec fn stands_at(
+  cameras: [Camera],
+  sightings: [Sighting],
+  marker: Marker,
+  target: Target,
+  options: Options,
+) -> Bool {
+  match marker.estimate {
+    :position(point) => identical(target, Target.point(point))
+      and has_pair_with_depth(cameras, sightings, marker.used, options)
+      and every entry in marker.used {
+        sightings.get(entry.sighting) is some(sighting)
+          and supports(cameras, sighting, point, entry.error)
+          and entry.error <= options.max_error
+          and cameras.get(sighting.camera) is some(camera)
+          and (point - camera.position).length() >= options.min_distance
+      }
+    :direction(ray) => target is :spot(place)
+      and starts_at_lowest_camera(cameras, sightings, marker.used, ray)
+      and leads_to(cameras, sightings, marker.used, ray, place, options)
+  }
+}
+
+// The sighting has a ray, and is within the limit of the marker, which uses one from its camera.
+spec fn outdoes(
+  cameras: [Camera],
+  sightings: [Sighting],
+  marker: Marker,
+  target: Target,
+  index: Int,
+  options: Options,
+) -> Bool {
+  sighting = sightings.get(index) else return false
+  camera = cameras.get(sighting.camera) else return false
+  appears = match target {
+    :point(point) => camera.project(point)
+    :spot(place) => camera.project_direction(toward(place, camera.position))
+  }
+
+  camera.ray(sighting.pixel) is not none
+    and appears is some(pixel)
+    and (pixel - sighting.pixel).length() <= options.max_error
+    and any entry in marker.used { sightings.get(entry.sighting)?.camera == sighting.camera }
+}
+
+// A reason names the marker at `index` only if that outdoes the sighting. If it does, the reason
+// names it or an earlier one.
+spec fn fits_marker(reason: LeftoverReason, index: Int, is_outdone: Bool) -> Bool {
+  if is_outdone {
+    reason is :outdone(first) and first <= index
+  } else {
+    not (reason is :outdone(first) and first == index)
+  }
 }
 
 // Where a marker's sightings are measured from. A direction alone doesn't say where it appears.
@@ -63,9 +174,43 @@ type Target = point(Vector) | spot(Spot)
 
 data Placed { marker: Marker, target: Target }
 
+spec fn Input.keeps_rules(self, placed: Placed) -> Bool {
+  has_enough_cameras(placed.marker.used, @sightings, @options)
+    and stands_at(@cameras, @sightings, placed.marker, placed.target, @options)
+}
+
+spec fn are_used_by(indexes: Set<Int>, placed: [Placed]) -> Bool {
+  every i: Int {
+    indexes.has(i) == any each in placed { uses(each.marker, i) }
+  }
+}
+
+// Also returns the indexes of the sightings that the markers use.
+fn Input.place_all(self, groups: [Group]) -> (List<Placed>, Set<Int>) {
+  claim every each in result.0 { @keeps_rules(each) }
+  claim share_no_sighting(result.0.map(each => each.marker))
+  claim are_used_by(result.1, result.0)
+
+  var placed = List<Placed>(), taken = Set<Int>()
+  for group in groups {
+    invariant every each in placed { @keeps_rules(each) }
+    invariant share_no_sighting(placed.map(each => each.marker))
+    invariant are_used_by(taken, placed)
+
+    next = @place(group, taken)
+    taken.extend(next.marker.used.map(entry => entry.sighting))
+    placed.push(next)
+  }
+
+  (placed, taken)
+}
+
 // Makes a marker of a group, none of whose sightings may be taken. As for a single marker, it
 // measures each of them against the answer that the caller gets.
 fn Input.place(self, group: Group, taken: Set<Int>) -> Placed {
+  claim @keeps_rules(result)
+  claim every entry in result.marker.used { not taken.has(entry.sighting) }
+
   Group { fit, choice } = group
   own = consensus.members(fit).difference(taken)
   needed = max(fit.views.size, @options.min_views)
@@ -85,6 +230,15 @@ fn Input.place(self, group: Group, taken: Set<Int>) -> Placed {
 
 // Returns those of a marker's own sightings that support its target.
 fn Input.measure(self, own: Set<Int>, target: Target) -> List<Used> {
+  claim has_distinct_cameras(result, @sightings) and is_in_order(result, [])
+  claim every entry in result {
+    0 <= entry.sighting < @sightings.size
+      and own.has(entry.sighting)
+      and @expect_target(entry.sighting, target) is :at(pixel)
+      and entry.error == (pixel - @sightings[entry.sighting].pixel).length()
+      and entry.error <= @options.max_error
+  }
+
   expected = List.filled_by(@sightings.size, i => {
     if own.has(i) { @expect_target(i, target) } else { Expected.nowhere(:no_agreement) }
   })
@@ -101,8 +255,44 @@ fn Input.expect_target(self, index: Int, target: Target) -> Expected {
   }
 }
 
+fn Input.leftovers(self, placed: [Placed], taken: Set<Int>) -> List<Leftover> {
+  proved require every each in placed { @keeps_rules(each) }
+
+  claim every i in 1..result.size { result[i - 1].sighting < result[i].sighting }
+  claim every entry in result { 0 <= entry.sighting < @sightings.size }
+  claim every i in 0..@sightings.size {
+    (any entry in result { entry.sighting == i }) != taken.has(i)
+  }
+
+  claim every entry in result { @is_reason_left(entry.reason, entry.sighting, placed) }
+
+  var leftovers = List<Leftover>()
+  for i in 0..@sightings.size {
+    if not taken.has(i) {
+      leftovers.push(Leftover { sighting: i, reason: @why_left(i, placed) })
+    }
+  }
+
+  leftovers
+}
+
+spec fn Input.is_reason_left(self, reason: LeftoverReason, index: Int, placed: [Placed]) -> Bool {
+  (reason is :no_ray) == (direction_of(@cameras, @sightings, index) is none)
+    and (if reason is :outdone(first) { 0 <= first < placed.size })
+    and every i, each in placed {
+      fits_marker(
+        reason,
+        i,
+        outdoes(@cameras, @sightings, each.marker, each.target, index, @options),
+      )
+    }
+}
+
 fn Input.why_left(self, index: Int, placed: [Placed]) -> LeftoverReason {
   proved require 0 <= index < @sightings.size
+  proved require every each in placed { @keeps_rules(each) }
+
+  claim @is_reason_left(result, index, placed)
 
   if @directions[index] is none { return :no_ray }
   :outdone(placed.find_where(each => @is_outdone(index, each)) else return :no_agreement)
@@ -110,6 +300,9 @@ fn Input.why_left(self, index: Int, placed: [Placed]) -> LeftoverReason {
 
 fn Input.is_outdone(self, index: Int, placed: Placed) -> Bool {
   proved require 0 <= index < @sightings.size
+  proved require @keeps_rules(placed)
+
+  claim result == outdoes(@cameras, @sightings, placed.marker, placed.target, index, @options)
 
   Sighting { camera, pixel } = @sightings[index]
   @expect_target(index, placed.target) is :at(expected)

@@ -83,14 +83,7 @@ pub LocateError is Shown {
 // them is used. A bad sighting is rejected, and only a bad option or camera index fails the call.
 pub fn locate(cameras: [Camera], sightings: [Sighting], options: Options = Options {}) -> Location
     fails LocateError {
-  claim succeeds
-    == (0.0 < options.max_error < F64.infinity()
-      and 0.0 <= options.min_angle_degrees <= 90.0
-      and options.min_views >= 2
-      and options.max_trials >= 0
-      and 0.0 <= options.min_distance < F64.infinity()
-      and every sighting in sightings { 0 <= sighting.camera < cameras.size })
-
+  claim succeeds == is_good_input(cameras, sightings, options)
   claim if succeeds {
     lists_each_once(result.used, result.rejected, sightings.size)
   }
@@ -160,6 +153,15 @@ pub fn locate(cameras: [Camera], sightings: [Sighting], options: Options = Optio
 // Returns where in a camera's picture to look for something that's on a ray. The ray may come from
 // another camera's sighting, by `Camera.ray`, or from an estimate that's only a direction.
 pub fn search_line(ray: Ray, camera: Camera) -> SearchLine { epipolar.trace_ray(ray, camera) }
+
+spec fn is_good_input(cameras: [Camera], sightings: [Sighting], options: Options) -> Bool {
+  0.0 < options.max_error < F64.infinity()
+    and 0.0 <= options.min_angle_degrees <= 90.0
+    and options.min_views >= 2
+    and options.max_trials >= 0
+    and 0.0 <= options.min_distance < F64.infinity()
+    and every sighting in sightings { 0 <= sighting.camera < cameras.size }
+}
 
 // The point is in front of the sighting's camera, and appears `error` pixels from the sighting.
 spec fn supports(cameras: [Camera], sighting: Sighting, point: Vector, error: F64) -> Bool {
@@ -394,6 +396,11 @@ fn Input.as_direction(self, spot: Spot, choice: Choice) -> Location? {
 
 fn Input.ray_to(self, spot: Spot, used: [Used]) -> Ray? {
   proved require every entry in used { 0 <= entry.sighting < @sightings.size }
+
+  claim if result is some(ray) {
+    starts_at_lowest_camera(@cameras, @sightings, used, ray)
+      and identical(toward(spot, ray.origin).normalize(), some(ray.direction))
+  }
 
   lowest = try used.min_by(entry => @sightings[entry.sighting].camera)
   origin = @cameras[@sightings[lowest.sighting].camera].position

@@ -34,7 +34,7 @@ pub fn fit_afresh(take views: List<View>, limit: F64) -> Fit? {
 
 // Fits the views that support `start`, and does so again for as long as that brings in more.
 // Returns none unless there are more than `size_to_beat`.
-pub fn grow(views: [View], start: Spot, size_to_beat: Size, limit: F64) -> Fit? {
+pub fn grow(views: [View], start: Spot, size_to_beat: Int, limit: F64) -> Fit? {
   var best: Fit? = none
   for _ in 0..views.size {
     spot = best?.spot else start

@@ -8,7 +8,7 @@
 import ./consensus { Choice }
 import ./fit { Fit }
 import ./pool { Pool }
-import ./proposals { Proposals }
+import ./proposals { Proposals, ViewCount }
 import ./rivals { Trials, any_set, has_rival, improve }
 import ./spot { View }
 
@@ -19,7 +19,7 @@ pub data Grouping { groups: List<Group>, is_unfinished: Bool }
 
 // Each camera's views have to be next to each other. `max_trials` is for each group, and once more
 // to make sure that none is left.
-pub fn group(views: [View], limit: F64, min_views: Int, max_trials: Int) -> Grouping {
+pub fn group(views: [View], limit: F64, min_views: ViewCount, max_trials: Int) -> Grouping {
   pool = Pool.of(views, limit)
   var free = copy pool, proposals = Proposals.of(views, min_views)
   var picks = List<Pick>(), may_have_more = false

@@ -6,6 +6,8 @@ import ./fit { Fit }
 import ./pool { Pool }
 import ./spot { View }
 
+pub type ViewCount = Int where it >= 1
+
 pub type Proposals {
   queue: Heap<Fit> = Heap(),
   // How many fits in the queue hold each view, by its index. Like a pair from the best set of a
@@ -13,10 +15,10 @@ pub type Proposals {
   holders: Map<Int, Int> = Map(),
   // The views that may need a fit.
   waiting: List<View>,
-  min_views: Int,
+  min_views: ViewCount,
 }
 
-pub fn Proposals.of(take views: List<View>, min_views: Int) -> Proposals {
+pub fn Proposals.of(take views: List<View>, min_views: ViewCount) -> Proposals {
   Proposals { waiting: views, min_views }
 }
 
@@ -42,7 +44,7 @@ pub fn Proposals.next(edit self, pool: Pool) -> Fit? {
 fn is_better(a: Fit, b: Fit) -> Bool { a.rank() < b.rank() }
 
 // Returns the largest set that a pair with `seed` leads to, if it has at least `min_views`.
-fn from_pairs_with(seed: View, pool: Pool, min_views: Int) -> Fit? {
+fn from_pairs_with(seed: View, pool: Pool, min_views: ViewCount) -> Fit? {
   // The larger the set to beat, the fewer views are worth a pair.
   var best = try grown_from(seed, pool, min_views)
   while grown_from(seed, pool, best.views.size + 1) is some(larger) { best = larger }
@@ -50,7 +52,7 @@ fn from_pairs_with(seed: View, pool: Pool, min_views: Int) -> Fit? {
 }
 
 // Returns the first set of at least `size` views that a pair with `seed` leads to.
-fn grown_from(seed: View, pool: Pool, size: Int) -> Fit? {
+fn grown_from(seed: View, pool: Pool, size: ViewCount) -> Fit? {
   companions = pool.companions(seed, size, Set()).map(dot => dot.view)
   views = [seed] + companions
   for view in companions {
