@@ -135,3 +135,24 @@ test "a marker is where its own sightings would put it alone" (seed: u32) {
     }
   }
 }
+
+test "a frame has the markers that locating one at a time gives" (seed: u32) {
+  var rng = random.new(seed)
+
+  // Two cameras are in one place, and the world's unit is anything from tiny to huge.
+  places = stage(5).map(camera => camera.position)
+  plain = (places + [places[0]]).map(place => aimed(place, vec3(0.0, 0.0, 1.0)))
+  var sightings = any_scene(edit rng, plain, 5, 0.3, 1.0).sightings
+  unit = (10.0).pow(rng.float() * 200.0 - 100.0)
+  cameras = plain.map(camera => aimed(camera.position * unit, vec3(0.0, 0.0, unit)))
+  options = Options { min_views: rng.between(2, 4), min_distance: 0.5 * unit }
+
+  frame = locate_frame(cameras, sightings, options)
+  for marker in frame.markers {
+    used = marker.used.map(entry => entry.sighting)
+    expect locate(cameras, sightings, options).used.map(entry => entry.sighting) == used
+    for i in used { sightings[i].pixel.x = F64.nan() }
+  }
+
+  expect locate(cameras, sightings, options).estimate is :unknown
+}
