@@ -50,3 +50,6 @@ There are none.
 - A leftover sighting has no ray, or is outdone, or else has no agreement. It's outdone at the first marker that it's within the error limit of, and that uses another sighting from its camera.
 - The limit on trials is for each marker. A marker whose search ran out says unfinished, even if it's tied too. The frame says so as well, even if that search found no marker.
 - The order of the sightings changes neither the estimates nor their order.
+- The pairs take no trials, so even a limit of 0 gives markers, though they may say unfinished.
+- A search that runs out doesn't end the frame, unless it found no marker.
+- If two sightings are just the same, and one is used, it may be either.

@@ -1,6 +1,6 @@
 # sightlines
 
-A Stet package that recovers 3D points from where they appear in several known camera views, for motion capture or measuring from photographs. It rejects mismatched sightings, and gives only a direction when the views can't determine a depth.
+A Stet package that recovers 3D points from where they appear in several known camera views, for motion capture or measuring from photographs. It rejects mismatched sightings, and gives only a direction when the views can't determine a depth. `locate` handles one marker, and `locate_frame` a whole frame of unlabelled dots.
 
 Add it to your project with `stet add PATH/TO/THIS/FOLDER geometry/sightlines`. It uses `extra/space`, for rotations.
 
@@ -66,10 +66,79 @@ The search is fast, and isn't exact. It can miss the largest set or the best fit
 
 `search_line(ray, camera)` returns the part of a ray that's in a camera's picture, as `segments` from near to far, which follow the lens's distortion. Its `distance(pixel)` says how far a candidate is from it.
 
+## Finding every marker in a frame
+`locate_frame(cameras, sightings, options)` is for sightings that don't say which marker they're of. It takes the same input as `locate`, and fails on the same bad input.
+
+```stet
+import geometry/sightlines { Camera, Lens, Options, Sighting, locate_frame }
+import vectors { vec2, vec3 }
+
+fn main() {
+  lens = Lens.pinhole(1920, 1080, 1000.0)
+  (middle, up) = (vec3(0.0, 0.0, 1.0), vec3(0.0, 0.0, 1.0))
+  cameras = [vec3(4.0, 0.0, 2.5), vec3(0.0, 4.0, 2.5), vec3(-3.0, -3.0, 2.5)]
+    .map(position => Camera.looking_at(position, middle, up, lens))
+
+  dots = [
+    Sighting { camera: 0, pixel: vec2(907.6, 469.6) },
+    Sighting { camera: 0, pixel: vec2(980.1, 588.7) },
+    Sighting { camera: 1, pixel: vec2(1052.4, 634.1) },
+    Sighting { camera: 1, pixel: vec2(890.0, 436.5) },
+    Sighting { camera: 2, pixel: vec2(1210.0, 610.0) },  // This one is a reflection.
+    Sighting { camera: 2, pixel: vec2(1039.2, 449.1) },
+    Sighting { camera: 2, pixel: vec2(879.5, 640.2) },
+  ]
+
+  frame = locate_frame(cameras, dots, Options { min_views: 3, min_distance: 0.5 })
+  if frame.is_unfinished { Log.line("some markers may be wrong or missing") }
+  for marker in frame.markers {
+    if marker.choice is :tied { Log.line("another set of views agrees as well") }
+    match marker.estimate {
+      :position(p) => Console.print("at {p.x.to_fixed(2)} {p.y.to_fixed(2)} {p.z.to_fixed(2)}")
+      :direction(ray) => Console.print("no depth, toward {ray.direction}")
+    }
+  }
+
+  for entry in frame.leftovers { Console.print("left over sighting {entry.sighting}") }
+}
+```
+
+That prints `at 0.30 -0.20 1.40`, `at -0.40 0.10 0.60` and `left over sighting 4`.
+
+The largest set of views that agree is the first marker. Of sets that are as large, the one with less squared error goes first. The next is chosen likewise from the sightings that are still free, until no set of `min_views` cameras agrees. So where two markers make one dot in a camera, the earlier one gets it, and the later one needs enough other views. It returns:
+
+- `markers`, in that order. Each has:
+  - `estimate`: a `:position` or a `:direction`, which is the best fit of its own sightings.
+  - `used`: the index and the error of each of those.
+  - `choice`: `:clear`, or `:unfinished` if its search ran out of trials, or `:tied` if it has a rival. That's a different set of as many views that agrees, shares a sighting with it, and needs none from a marker with more views.
+- `leftovers`: the index of each other sighting, and a reason: `:no_ray`, `:outdone(marker)` or `:no_agreement`. A sighting is outdone if it's within the limit of a marker that uses another from its camera, and `marker` is the index of the first such one.
+- `is_unfinished`: whether any search ran out of trials, even one that found no marker. `max_trials` is for each marker, and once more to make sure that none is left.
+
+**Ask for three views if three cameras usually see each marker,** and above all if there are stray dots. Any two dots whose rays happen to meet make a marker of two views. With 8 cameras, 40 markers and 5 strays in each picture, two views gave about 50 markers a frame, and three gave about 40. The cost is any marker that's left with only two. With many strays, three can meet by chance too, so ask for more.
+
+Some things the dots can't settle:
+- **Two cameras can pair the wrong dots,** if two markers are on the same search line. The pairing with less error goes first, right or wrong, and a wrong first pairing makes the second wrong too. Both then say `:tied`. A third view usually settles it.
+- **A marker's spare sightings can agree on a twin beside it,** if `min_views` cameras each report it twice. The twin is listed as a marker, and may say `:clear`.
+- **A camera's light is a marker like any other,** if enough other cameras see it.
+
+The search isn't exact. It fits views as `locate` does, and can fall short in the same places: where cameras are in line with a marker, a lens is about to fold, or `min_distance` leaves only a sliver of room. It may then lose a view, a tie or a marker, without a warning.
+
 ## Speed
 On one core, bench/main.stet measured 4 µs for a marker with 8 good views. With a fifth of the sightings mismatched, it was 55 µs for 8 views, 0.6 ms for 30, 6 ms for 100 and 0.5 s for 1,000. The time grows with the square of the sightings, and up to the cube if many are near the error limit. By 1,000 views the default trials often run out. With many candidates for each camera, they can run out at about 200 sightings, since making sure takes a trial for each pair.
 
 `min_distance` costs next to nothing until fits come too near. If it's about as large as the cameras' distance from the marker, or larger, a call can take 3 to 70 times as long as one with mismatches.
+
+For whole frames, bench/frames.stet measured these times, on one core of a machine where the 8 good views above take 7 µs. The markers are in a box about the size of a person, 5 m from a ring of cameras. Unless a row says otherwise, 30% of the views are hidden, the noise is 0.3 pixels and the limit is 2. The default trials were enough for all but the last row.
+
+| Frame | 8 cameras, 40 markers | 16 cameras, 200 markers |
+|-|-|-|
+| As above | 2.5 ms | 0.15 s |
+| No views hidden | 4.7 ms | 0.24 s |
+| Noise of 1 pixel, and a limit of 4 | 4.1 ms | 0.7 s |
+| Half as many strays as markers in each picture | 7.1 ms | 1.1 s |
+| A limit of 10 pixels | | 26 s |
+
+The time grows with the square of the sightings, and faster as the dots crowd to within a few limits of each other: 1,000 markers in that box took 10 s with 16 cameras. So keep `max_error` as tight as your noise allows.
 
 ## What's proved
 These hold for every call of `locate`. The error limit, the least distance, the rules on depth and the number of views are checked on every call, against the answer itself. What's proved is that no answer gets past those checks, whatever the search does.
@@ -81,9 +150,15 @@ These hold for every call of `locate`. The error limit, the least distance, the 
 - Each rejected sighting has its true reason. One that has a ray is `:out_of_view` if the answer is too near to its camera. Otherwise, one that's within the limit of the answer is only rejected if its camera has a used one that's at least as close.
 - The call fails exactly when an option is out of range or a sighting names a camera that isn't there.
 
+These hold for every call of `locate_frame` that returns. Each marker is likewise checked on every call, against the answer itself. Only a bug could make one fail its check, and the call would then panic.
+- No sighting supports two markers. Each is listed exactly once, under one marker or as left over, and each of those lists is in the caller's order.
+- Every marker keeps the first four rules above, on error, distance, depth and cameras.
+- Each leftover has its true reason, and one that's outdone names the first marker that outdoes it. For a direction, that goes by the place that it points at.
+- The call fails exactly when `locate` would.
+
 A camera keeps the lens values that it's given, and also the position, if it's given one. No index or integer sum in the package can fail.
 
-The proofs stop in three places. They take `project`, `project_direction`, `ray` and the camera's axes as they are. They take the size of a blur as it is. And they say nothing of the search: an answer of `:unknown`, a direction in place of a position, a smaller set of views or any `choice` could keep them all.
+The proofs stop in three places. They take `project`, `project_direction`, `ray` and the camera's axes as they are. They take the size of a blur as it is. And they say nothing of the search: an answer of `:unknown`, a direction in place of a position, a smaller set of views or any `choice` could keep them all. So could a frame with no markers, or with markers in any order. That no marker is left among the leftovers is only tested.
 
 ## What's only tested
 - That a camera's pixels and rays are those of OpenCV's model, however it was made. They're compared with a separate writing of that model and with a sum done by hand, but not with OpenCV itself.
@@ -92,3 +167,5 @@ The proofs stop in three places. They take `project`, `project_direction`, `ray`
 - That rays which can give a depth do give a position, that a search which runs out of trials says so, and that the order of the sightings doesn't change the estimate.
 - That a blur covers every ray within the error limit, so that noise doesn't give a depth to a marker that's infinitely far away. That's for limits up to 200 pixels, in lenses that may fold inside their pictures, with one focal length up to four times the other.
 - That a marker on a ray is within 0.05 pixels of the search line, out to the picture's edges and corners, and that the line only goes where the ray does.
+- That a frame's markers are the ones that the rules give, in their order, at their best fits and with their ties. That's compared with the same model, for five cameras and three markers whose dots mix, and with locating one marker at a time. On a stage with 8 cameras and 40 markers, 100 frames gave 3,959 of the 3,966 markers that three cameras saw, to within 2 cm, and nothing false.
+- That `locate` finds nothing among the leftovers of a frame that's finished, that a marker's trials are its own, that a frame which runs out of them says so, and that the order of the sightings changes neither the estimates nor their order.

@@ -150,6 +150,9 @@ test "spare sightings can agree on a twin, and a sighting that's near both is ou
   frame = finished(the_three() + twin + [seen(a, 961.0, 741.0)])
   expect sets(frame) == [[0, 1, 2], [3, 4]]
   expect frame.leftovers == [left(5, :outdone(0))]
+
+  // A set that needs the first marker's sightings is no rival of the smaller twin.
+  expect choices(finished(the_three() + twin)) == [:tied, :clear]
 }
 
 test "a marker whose search runs out says so, as does its frame" {
