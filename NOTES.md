@@ -1,7 +1,8 @@
 # Notes
 
 ## Open questions about the spec
-There are none.
+- What becomes of a twin's sightings? The ticket on spacing doesn't say. If they were just left over, they could still agree on a real marker, with each other or with other leftovers, and that would break rule 11. So a twin takes no sightings, and they stay free for later markers.
+  - The cost is that some of a twin's sightings can make a marker, if their own best fit is just beyond the spacing, or is only a direction. And a spacing that's too wide frees many dots, which can meet by chance.
 
 ## Rules that must always hold
 1. A point that I'm given is in front of every camera that supports it, and within my error limit in each.
@@ -18,6 +19,9 @@ There are none.
 10. Every marker in a frame keeps the rules on cameras, error, distance and depth that a single marker does, which are 1, 3, 4 and 7.
 11. Unless the frame says that it ran out of trials, no marker is left among my leftover sightings.
     - Whether views agree is decided by the same fit as in rule 5, and can fall short in the same places.
+    - A twin isn't a marker, so leftovers may still agree on one.
+12. No two positions in a frame are nearer to each other than my least spacing.
+13. A frame that has no twins gets the same answer as with a spacing of 0.
 
 ## Other rules
 - The least angle is an option, 1 degree by default. Rays also count as parallel if the error limit alone could explain the angle between them.
@@ -43,12 +47,17 @@ There are none.
 - The order of the sightings doesn't change the estimate.
 
 ## Other rules for a frame
-- The largest agreeing set of views is the first marker, and of sets that are as large, the one with less squared error. The next is chosen likewise from the sightings that are still free. Markers are listed in that order, positions and directions alike.
+- The largest agreeing set of views is the first marker, and of sets that are as large, the one with less squared error. The next is chosen likewise from the sightings that are still free, passing over twins. Markers are listed in that order, positions and directions alike.
 - A marker's estimate is the best fit of its own sightings, and is never unknown.
 - A dot that fits two markers goes to the earlier one.
-- A marker is tied only if a different agreeing set, of as many views, shares a sighting with it, and needs no sighting of a marker with more views.
+- The least spacing, `min_spacing`, is in the world's units, and is 0 by default. One that's negative, infinite or not a number fails the call, for one marker too. Locating one marker otherwise takes no notice of it.
+- A twin is a set of views whose best fit is a position that's nearer than the spacing to an earlier marker's. That's measured in a straight line, and exactly that far apart is far enough, give or take rounding.
+- A twin isn't listed, takes no sightings and makes no twins. No position is averaged, or moved to make room.
+- A direction is never a twin, and makes none.
+- A marker is tied only if a different agreeing set, of as many views, shares a sighting with it, and needs no sighting of a marker with more views. That set may be a twin, or use a twin's sightings.
 - A leftover sighting has no ray, or is outdone, or else has no agreement. It's outdone at the first marker that it's within the error limit of, and that uses another sighting from its camera.
 - The limit on trials is for each marker. A marker whose search ran out says unfinished, even if it's tied too. The frame says so as well, even if that search found no marker.
+- Each search for a marker among a twin's sightings has a limit of its own, of the same size.
 - The order of the sightings changes neither the estimates nor their order.
 - The pairs take no trials, so even a limit of 0 gives markers, though they may say unfinished.
 - A search that runs out doesn't end the frame, unless it found no marker.
