@@ -44,6 +44,9 @@ pub data Options {
   // The least distance that a marker can be from a camera that sees it, in a straight line and in
   // the world's units. Finite, and at least 0.
   min_distance: F64 = 0.0,
+  // The least distance between two positions in a frame, in a straight line and in the world's
+  // units. Finite, and at least 0. `locate` checks that, and otherwise takes no notice of it.
+  min_spacing: F64 = 0.0,
 }
 
 pub type Estimate =
@@ -63,6 +66,7 @@ pub type LocateError =
   | bad_min_views
   | bad_max_trials
   | bad_min_distance
+  | bad_min_spacing
   // The sighting at this index names a camera that isn't in the list.
   | no_such_camera(Int)
 
@@ -74,6 +78,7 @@ pub LocateError is Shown {
       :bad_min_views => "min_views has to be at least 2"
       :bad_max_trials => "max_trials can't be negative"
       :bad_min_distance => "min_distance has to be finite and at least 0"
+      :bad_min_spacing => "min_spacing has to be finite and at least 0"
       :no_such_camera(index) => "sighting {index} names a camera that isn't in the list"
     }
   }
@@ -160,6 +165,7 @@ spec fn is_good_input(cameras: [Camera], sightings: [Sighting], options: Options
     and options.min_views >= 2
     and options.max_trials >= 0
     and 0.0 <= options.min_distance < F64.infinity()
+    and 0.0 <= options.min_spacing < F64.infinity()
     and every sighting in sightings { 0 <= sighting.camera < cameras.size }
 }
 
@@ -299,6 +305,7 @@ fn check_input(cameras: [Camera], sightings: [Sighting], options: Options) fails
   if options.min_views < 2 { fail :bad_min_views }
   if options.max_trials < 0 { fail :bad_max_trials }
   if not 0.0 <= options.min_distance < F64.infinity() { fail :bad_min_distance }
+  if not 0.0 <= options.min_spacing < F64.infinity() { fail :bad_min_spacing }
   if sightings.find_where(each => not 0 <= each.camera < cameras.size) is some(index) {
     fail :no_such_camera(index)
   }

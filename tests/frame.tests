@@ -1,7 +1,8 @@
 // Small frames whose markers, ties and leftovers are known.
 
 import sightlines {
-  Camera, Frame, Leftover, LeftoverReason, Lens, Marker, Options, Sighting, Vector, locate_frame,
+  Camera, Frame, Leftover, LeftoverReason, Lens, Marker, Options, Sighting, Vector, locate,
+  locate_frame,
 }
 import vectors { vec2, vec3 }
 import /src/scenes { aimed }
@@ -160,6 +161,19 @@ test "a marker whose search runs out says so, as does its frame" {
   expect choices(frame) == [:unfinished]
   expect frame.is_unfinished
   expect frame.markers[0].used.size == 3
+}
+
+test "a spacing that's negative, infinite or not a number fails both calls" {
+  options = Options { min_spacing: each(-1.0, F64.infinity(), F64.nan()) }
+  expect locate_frame(studio(), [], options) fails :bad_min_spacing
+  expect locate(studio(), [], options) fails :bad_min_spacing
+}
+
+// The spare dots in A and B agree on a place 5 mm from `middle`.
+fn doubled() -> List<Sighting> { the_three() + [seen(a, 961.0, 740.0), seen(b, 361.0, 740.0)] }
+
+test "locating one marker takes no notice of the spacing" {
+  expect locate(studio(), doubled(), Options { min_spacing: 100.0 }) == locate(studio(), doubled())
 }
 
 type CameraIndex = Int where 0 <= it < 4
