@@ -214,7 +214,7 @@ fn Input.place(self, group: Group, taken: Set<Int>) -> Placed {
   Group { fit, choice } = group
   own = consensus.members(fit).difference(taken)
   needed = max(fit.views.size, @options.min_views)
-  if fit.spot_for_position(@options.max_error).position() is some(point) {
+  if fit.position(@options.max_error, @min_sine()) is some(point) {
     used = @measure(own, :point(point))
     if used.size >= needed and @has_depth(used) {
       marker = Marker { estimate: :position(point), used, choice }

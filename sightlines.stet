@@ -324,6 +324,8 @@ fn Input.of(cameras: [Camera], sightings: [Sighting], options: Options) -> Input
   Input { cameras, sightings, directions, options }
 }
 
+fn Input.min_sine(self) -> F64 { @options.min_angle_degrees.to_radians().sin() }
+
 // The search needs each camera's views together. Sorting them fully also keeps the answer from
 // depending on the caller's order.
 fn Input.sorted_views(self) -> List<View> {
@@ -363,7 +365,7 @@ fn Input.has_depth(self, used: [Used]) -> Bool {
   claim if result { has_pair_with_depth(@cameras, @sightings, used, @options) }
 
   // A beam takes a while to work out, and the first two are usually enough.
-  min_sine = @options.min_angle_degrees.to_radians().sin()
+  min_sine = @min_sine()
   var beams = List<Beam>()
   for at, entry in used {
     invariant beams.size == at
