@@ -5,6 +5,7 @@
 import ./consensus { fit_afresh, members }
 import ./fit { Fit }
 import ./pool { Dot, Pool }
+import ./spacing { Spacing }
 import ./spot { Spot, View, first_guess }
 
 pub type OutOfTrials {}
@@ -18,7 +19,7 @@ pub fn improve(edit best: Fit, pool: Pool, edit trials: Trials) fails OutOfTrial
   // No set with one of these views is better than the best, and that stays so as the best improves.
   var done = Set<Int>()
   while best.views.first_where(view => not done.has(view.index)) is some(seed) {
-    goal = Goal { size: best.views.size, error: best.squared_error, except: members(best) }
+    goal = Goal.to_beat(best)
     if goal.find_with(seed, best.spot, pool, done, edit trials) is some(better) {
       best = better
     } else {
@@ -52,9 +53,39 @@ pub fn any_set(edit pool: Pool, size: Int, edit trials: Trials) -> Fit? fails Ou
   none
 }
 
+// Makes `best` the best set of at least `size` views that has one of `seeds` and isn't a twin, if
+// there is one. It has to start as none, and holds the best so far if the trials run out.
+pub fn find_apart(
+  edit best: Fit?,
+  seeds: [View],
+  size: Int,
+  spacing: Spacing,
+  pool: Pool,
+  edit trials: Trials,
+) fails OutOfTrials {
+  var goal = Goal { size, spacing }, done = Set<Int>()
+  for seed in seeds {
+    while goal.find_with(seed, first_guess(seeds), pool, done, edit trials) is some(better) {
+      goal = Goal { ..Goal.to_beat(better), spacing }
+      best = better
+    }
+
+    done.add(seed.index)
+  }
+}
+
 // A set meets a goal if it has more than `size` views, or as many and less squared error, unless
-// its indexes are `except`.
-data Goal { size: Int, error: F64 = F64.infinity(), except: Set<Int> = Set() }
+// its indexes are `except`, or it's a twin by `spacing`.
+data Goal {
+  size: Int,
+  error: F64 = F64.infinity(),
+  except: Set<Int> = Set(),
+  spacing: Spacing? = none,
+}
+
+fn Goal.to_beat(best: Fit) -> Goal {
+  Goal { size: best.views.size, error: best.squared_error, except: members(best) }
+}
 
 // Another view never lowers a set's error. So if this is false for the most views that a branch
 // could have, and the error that it has so far, none of its sets meets the goal.
@@ -67,7 +98,9 @@ fn Goal.excepts(self, views: [View]) -> Bool {
 }
 
 fn Goal.is_met_by(self, found: Fit) -> Bool {
-  @allows(found.views.size, found.squared_error) and not @excepts(found.views)
+  @allows(found.views.size, found.squared_error)
+    and not @excepts(found.views)
+    and not (@spacing is some(spacing) and spacing.is_twin(found))
 }
 
 // Returns a set that meets the goal, and has `seed` but none of the indexes in `barred`. The views
@@ -99,11 +132,13 @@ fn Goal.explore(
   cameras = count_cameras(open)
   if not @allows(kept.size + cameras, error) { return none }
   if cameras == open.size {
-    // If these all agree and won't do, nor will fewer of them.
+    // If these all agree and won't do, nor will fewer of them, unless all that's wrong is that
+    // they're a twin. Fewer of them may fit best somewhere else.
     everything = kept + open.map(dot => dot.view)
     if @excepts(everything) { return none }
     if trials.fit(everything, limit) is some(found) {
-      return if @is_met_by(found) { found } else { none }
+      if not @allows(found.views.size, found.squared_error) { return none }
+      if @is_met_by(found) { return found }
     }
   }
 

@@ -56,6 +56,27 @@ test "a set of a size is found if there is one" (seed: u32) {
   }
 }
 
+test "the best set that has a seed and isn't a twin is found" (seed: u32) {
+  var rng = random.new(seed), trials = Trials { left: 10_000 }
+  (cameras, size) = (any_ring(edit rng, 5), rng.between(2, 3))
+  views = any_views(edit rng, cameras)
+  sets = every_agreeing_set(views)
+
+  // The sets are spread over a few centimeters, so this makes twins of some, or of all.
+  var spacing = Spacing(0.005 * (30.0).pow(rng.float()), 2.0, 0.02)
+  spacing.keep(rng.choice(sets) else return)
+  seeds = (rng.choice(sets) else return).views
+  proper = sets.filter(set => {
+    set.views.size >= size
+      and seeds.any(view => members(set).has(view.index))
+      and not spacing.is_twin(set)
+  })
+
+  var best: Fit? = none
+  find_apart(edit best, seeds, size, spacing, Pool.of(views, 2.0), edit trials)
+  expect best.map(members) == proper.min_by(set => set.rank()).map(members)
+}
+
 test "a search that needs a fit fails without a trial, and keeps its best" {
   var rng = random.new(1), trials = Trials { left: 0 }
   cameras = any_ring(edit rng, 3)
