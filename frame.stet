@@ -30,8 +30,10 @@ pub data Frame {
 }
 
 // Finds the largest set of views that agree, and then the largest among the sightings that are
-// still free, until no set of `min_views` cameras agrees. `max_trials` is for each marker. As with
-// `locate`, only a bad option or camera index fails the call.
+// still free, until no set of `min_views` cameras agrees. A position that's nearer than
+// `min_spacing` to an earlier one is a twin, which isn't listed and takes no sightings.
+// `max_trials` is for each marker. As with `locate`, only a bad option or camera index fails the
+// call.
 pub fn locate_frame(
   cameras: [Camera],
   sightings: [Sighting],
@@ -77,8 +79,10 @@ pub fn locate_frame(
   }
 
   input = Input.of(cameras, sightings, options)
+  Options { max_error, min_views, max_trials, min_spacing, .. } = options
+  apart = Spacing(min_spacing, max_error, input.min_sine())
   Grouping { groups, is_unfinished } =
-    grouping.group(input.sorted_views(), options.max_error, options.min_views, options.max_trials)
+    grouping.group(input.sorted_views(), max_error, min_views, max_trials, apart)
 
   (placed, taken) = input.place_all(groups)
   leftovers = input.leftovers(placed, taken)

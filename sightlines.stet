@@ -12,6 +12,7 @@ import ./src/depth { Beam, fix_depth, keeps_depth_rules }
 import ./src/epipolar
 import ./src/grouping { Group, Grouping }
 import ./src/lens
+import ./src/spacing { Spacing }
 import ./src/spot { Spot, View }
 import ./src/verdicts {
   Expected, Verdicts, has_distinct_cameras, is_in_order, is_true_reason, judge, lists_each_once,

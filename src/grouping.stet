@@ -4,12 +4,15 @@
 // it shares a view with is taken sooner or later, whatever happens elsewhere. So this takes such
 // sets as it finds them, and puts them in order afterward. That keeps each marker's trials from
 // growing with the size of the frame.
+//
+// Which sets are twins does depend on that order, so they're dealt with last.
 
 import ./consensus { Choice }
 import ./fit { Fit }
 import ./pool { Pool }
 import ./proposals { Proposals, ViewCount }
-import ./rivals { Trials, any_set, has_rival, improve }
+import ./rivals { Trials, any_set, find_apart, has_rival, improve }
+import ./spacing { Spacing }
 import ./spot { View }
 
 pub data Group { fit: Fit, choice: Choice }
@@ -17,9 +20,15 @@ pub data Group { fit: Fit, choice: Choice }
 // The groups share no view, and the best comes first.
 pub data Grouping { groups: List<Group>, is_unfinished: Bool }
 
-// Each camera's views have to be next to each other. `max_trials` is for each group, and once more
-// to make sure that none is left.
-pub fn group(views: [View], limit: F64, min_views: ViewCount, max_trials: Int) -> Grouping {
+// Each camera's views have to be next to each other. `max_trials` is for each group, for each
+// search among a twin's views, and once more to make sure that none is left.
+pub fn group(
+  views: [View],
+  limit: F64,
+  min_views: ViewCount,
+  max_trials: Int,
+  spacing: Spacing,
+) -> Grouping {
   pool = Pool.of(views, limit)
   var free = copy pool, proposals = Proposals.of(views, min_views)
   var picks = List<Pick>(), may_have_more = false
@@ -37,6 +46,11 @@ pub fn group(views: [View], limit: F64, min_views: ViewCount, max_trials: Int) -
   }
 
   picks.sort_by(pick => pick.fit.rank())
+  if spacing.least > 0.0 {
+    ran_out = replace_twins(edit picks, pool, spacing, min_views, max_trials)
+    may_have_more = may_have_more or ran_out
+  }
+
   groups = with_choices(picks, pool)
   Grouping {
     is_unfinished: may_have_more or groups.any(each => each.choice is :unfinished),
@@ -55,6 +69,46 @@ fn next_start(
 
 // A set that's been taken, and what its search has left to look for a tie with.
 data Pick { fit: Fit, trials: Trials, is_unfinished: Bool }
+
+// No free set that has one of the seeds is better than the pick, unless it's a twin.
+data Candidate { pick: Pick, seeds: List<View> }
+
+// Goes down the picks, which have to be in order, and drops the twins. Any set that lost a view to
+// a dropped pick gets another chance, and may then take views from a later pick, which is dropped
+// in turn. Returns whether any search ran out of trials.
+fn replace_twins(
+  edit picks: List<Pick>,
+  take free: Pool,
+  take spacing: Spacing,
+  min_views: Int,
+  max_trials: Int,
+) -> Bool {
+  var ran_out = picks.any(pick => pick.is_unfinished)
+  var best_last = picks.reversed().map(pick => Candidate { pick, seeds: pick.fit.views })
+  picks.clear()
+  while best_last.pop() is some(Candidate { pick, seeds }) {
+    if pick.fit.views.all(view => free.has(view)) and not spacing.is_twin(pick.fit) {
+      free.remove(pick.fit.views)
+      spacing.keep(pick.fit)
+      picks.push(pick)
+    }
+
+    rest = seeds.filter(view => free.has(view))
+    var best: Fit? = none, trials = Trials { left: max_trials }, is_unfinished = false
+    find_apart(edit best, rest, min_views, spacing, free, edit trials) catch _ {
+      is_unfinished = true
+      ran_out = true
+    }
+
+    next = Pick { fit: best else continue, trials, is_unfinished }
+    at = best_last.partition_point(each => each.pick.fit.rank() > next.fit.rank())
+    best_last.insert(at, Candidate { pick: next, seeds: rest })
+  }
+
+  // A search that fell short may have missed a set that a later one found.
+  picks.sort_by(pick => pick.fit.rank())
+  ran_out
+}
 
 // A rival may use any view but those of larger groups. The picks have to be in order.
 fn with_choices(picks: [Pick], take pool: Pool) -> List<Group> {

@@ -6,7 +6,7 @@ import ./spot { Sighting }
 
 fn grouped(cameras: [Camera], sightings: [Sighting], min_views: Int, max_trials: Int) -> Grouping {
   views = views_of(cameras, sightings.sorted_by(sighting => sighting.camera))
-  group(views, 2.0, min_views, max_trials)
+  group(views, 2.0, min_views, max_trials, Spacing(0.0, 2.0, 0.0))
 }
 
 fn sizes(found: Grouping) -> List<Int> { found.groups.map(each => each.fit.views.size) }

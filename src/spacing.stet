@@ -4,7 +4,12 @@
 import ./camera { Vector }
 import ./fit { Fit }
 
-pub type Spacing { least: F64, limit: F64, min_sine: F64, positions: List<Vector> = [] }
+pub type Spacing {
+  pub readonly least: F64,
+  limit: F64,
+  min_sine: F64,
+  positions: List<Vector> = [],
+}
 
 // `limit` and `min_sine` decide which fits have a position, as in `Fit.position`.
 pub fn Spacing.new(least: F64, limit: F64, min_sine: F64) -> Spacing {

@@ -176,6 +176,105 @@ test "locating one marker takes no notice of the spacing" {
   expect locate(studio(), doubled(), Options { min_spacing: 100.0 }) == locate(studio(), doubled())
 }
 
+fn spaced(sightings: [Sighting], min_spacing: F64) -> Frame {
+  finished(sightings, Options { min_spacing })
+}
+
+fn with_no_agreement(sightings: [Int]) -> List<Leftover> {
+  sightings.map(sighting => left(sighting, :no_agreement))
+}
+
+test "a twin isn't listed, and its sightings are outdone at a marker that stays just as it is" {
+  lax = spaced(doubled(), 0.0)
+  expect sets(lax) == [[0, 1, 2], [3, 4]]
+  expect is_at(lax.markers[0], middle) and is_at(lax.markers[1], vec3(0.0, 0.005, 1.0))
+  expect choices(lax) == [:tied, :clear]
+
+  frame = spaced(doubled(), 0.1)
+  expect frame.markers == [lax.markers[0]]
+  expect frame.leftovers == [left(3, :outdone(0)), left(4, :outdone(0))]
+}
+
+// Four views of `middle`, and three of a place 0.2 above it.
+fn stacked() -> List<Sighting> {
+  above = [seen(a, 960.0, 700.0), seen(b, 360.0, 700.0), seen(d, 960.0, 700.0)]
+  the_three() + [seen(d, 960.0, 740.0)] + above
+}
+
+test "a spacing that's too wide loses a real marker" {
+  narrow = spaced(stacked(), 0.19)
+  expect sets(narrow) == [[0, 1, 2, 3], [4, 5, 6]]
+  expect is_at(narrow.markers[0], middle) and is_at(narrow.markers[1], vec3(0.0, 0.0, 1.2))
+  expect choices(narrow) == [:clear, :clear]
+
+  wide = spaced(stacked(), 0.3)
+  expect wide.markers == [narrow.markers[0]]
+  expect wide.leftovers == with_no_agreement([4, 5, 6])
+}
+
+test "a twin makes no twins" {
+  frame = spaced(stacked() + [seen(a, 960.0, 660.0), seen(b, 360.0, 660.0)], 0.3)
+  expect sets(frame) == [[0, 1, 2, 3], [7, 8]]
+  expect is_at(frame.markers[0], middle) and is_at(frame.markers[1], vec3(0.0, 0.0, 1.4))
+  expect choices(frame) == [:clear, :clear]
+  expect frame.leftovers == with_no_agreement([4, 5, 6])
+}
+
+test "of two sets that are as large, the one with more error is the twin" {
+  above = [seen(a, 960.0, 700.0), seen(b, 360.0, 701.0), seen(d, 960.0, 700.0)]
+  frame = spaced(above + [seen(a, 960.0, 740.0), seen(b, 360.0, 740.0), seen(d, 960.0, 740.0)], 0.3)
+  expect sets(frame) == [[3, 4, 5]]
+  expect is_at(frame.markers[0], middle)
+  expect choices(frame) == [:clear]
+  expect frame.leftovers == with_no_agreement([0, 1, 2])
+}
+
+test "directions are never twins" {
+  stars = [440.0, 430.0].flat_map(y => [seen(a, 1160.0, y), seen(b, 1160.0, y)])
+  frame = spaced(the_three() + stars, 100.0)
+  expect sets(frame).sorted() == [[0, 1, 2], [3, 4], [5, 6]]
+  expect is_at(frame.markers[0], middle)
+  expect is_from_a_toward(
+    frame.markers[try sets(frame).find([3, 4])],
+    vec3(-0.9759, 0.1952, 0.0976),
+  )
+  expect is_from_a_toward(frame.markers[try sets(frame).find([5, 6])], vec3(-0.9749, 0.195, 0.1072))
+  expect choices(frame) == [:clear, :clear, :clear]
+  expect frame.leftovers.is_empty()
+}
+
+// The ray of sighting 4 in `stacked` goes on to here, and these are C's and D's views of it.
+const behind: Vector = vec3(-1.25, 0.0, 1.0)
+
+fn on_behind() -> List<Sighting> { [seen(c, 960.0, 807.0), seen(d, 710.0, 740.5)] }
+
+test "a twin doesn't leave a real marker among the leftovers" {
+  sightings = stacked() + [on_behind()[1]]
+  expect sets(spaced(sightings, 0.0)) == [[0, 1, 2, 3], [4, 5, 6]]
+
+  // The twin's three views would be a rival, so the marker is tied.
+  frame = spaced(sightings, 0.3)
+  expect sets(frame) == [[0, 1, 2, 3], [4, 7]]
+  expect frame.markers[1].estimate is :position(point) and (point - behind).length() < 0.005
+  expect choices(frame) == [:clear, :tied]
+  expect frame.leftovers == with_no_agreement([5, 6])
+}
+
+test "a twin doesn't keep a view from a later marker" {
+  sightings = stacked() + on_behind()
+  expect sets(spaced(sightings, 0.0)) == [[0, 1, 2, 3], [4, 5, 6], [7, 8]]
+  expect sets(spaced(sightings, 0.3)) == [[0, 1, 2, 3], [4, 7, 8]]
+}
+
+test "a frame is unfinished if the search among a twin's sightings runs out" {
+  expect not locate_frame(studio(), stacked(), Options { max_trials: 0 }).is_unfinished
+
+  frame = locate_frame(studio(), stacked(), Options { max_trials: 0, min_spacing: 0.3 })
+  expect sets(frame) == [[0, 1, 2, 3]]
+  expect choices(frame) == [:clear]
+  expect frame.is_unfinished
+}
+
 type CameraIndex = Int where 0 <= it < 4
 
 test "any pixels, limit and least distance get an answer" (
