@@ -7,8 +7,9 @@ import ./camera { Vector }
 import ./reference { Calibration, picture_of, rotate }
 import ./spot { Sighting }
 
-// `members` are indexes into the sightings, in order.
-pub data AgreeingSet { members: List<Int>, squared_error: F64 }
+// `members` are indexes into the sightings, in order. `point` is where they have the least error,
+// whether or not they can give a depth.
+pub data AgreeingSet { members: List<Int>, squared_error: F64, point: Vector }
 
 // Returns each of the largest sets that agree, if they have at least `min_views` cameras.
 pub fn largest_sets(
@@ -26,8 +27,8 @@ pub fn largest_sets(
     for members in subsets {
       chosen = members.map(i => sightings[i])
       if chosen.size != size or Set.of(chosen.map(each => each.camera)).size != size { continue }
-      squared_error = least_error(rig, chosen, limit, min_distance) else continue
-      found.push(AgreeingSet { members, squared_error })
+      (squared_error, point) = least_error(rig, chosen, limit, min_distance) else continue
+      found.push(AgreeingSet { members, squared_error, point })
     }
 
     if not found.is_empty() { return found }
@@ -46,24 +47,23 @@ pub fn agreeing_sets(
   min_views: Int,
 ) -> List<AgreeingSet> {
   var found = List<AgreeingSet>(), pairs = Set<(Int, Int)>()
-  var smaller =
-    List.filled_by(sightings.size, i => AgreeingSet { members: [i], squared_error: 0.0 })
+  var smaller = List.filled_by(sightings.size, i => List.filled(1, i))
   for size in 2..rig.size + 1 {
     var larger = List<AgreeingSet>()
     for set in smaller {
-      for next in set.members[size - 2] + 1..sightings.size {
-        if set.members.any(i => sightings[i].camera == sightings[next].camera) { continue }
-        if size > 2 and not set.members.all(i => pairs.has((i, next))) { continue }
-        members = set.members + [next]
+      for next in set[size - 2] + 1..sightings.size {
+        if set.any(i => sightings[i].camera == sightings[next].camera) { continue }
+        if size > 2 and not set.all(i => pairs.has((i, next))) { continue }
+        members = set + [next]
         chosen = members.map(i => sightings[i])
-        squared_error = least_error(rig, chosen, limit, min_distance) else continue
+        (squared_error, point) = least_error(rig, chosen, limit, min_distance) else continue
         if size == 2 { pairs.add((members[0], next)) }
-        larger.push(AgreeingSet { members, squared_error })
+        larger.push(AgreeingSet { members, squared_error, point })
       }
     }
 
     if size >= min_views { found.extend(larger) }
-    smaller = larger
+    smaller = larger.map(set => set.members)
   }
 
   found
@@ -72,11 +72,22 @@ pub fn agreeing_sets(
 pub data ModelMarker { set: AgreeingSet, is_tied: Bool }
 
 // Returns a frame's markers, given every set that agrees, by the rules just as they're worded.
-pub fn markers_among(sets: [AgreeingSet]) -> List<ModelMarker> {
+// It has no rules on depth, so it asks `is_position` which sets give one.
+pub fn markers_among(
+  sets: [AgreeingSet],
+  spacing: F64,
+  is_position: fn(AgreeingSet) -> Bool,
+) -> List<ModelMarker> {
   var taken = List<AgreeingSet>()
   loop {
     free = sets.filter(set => not taken.any(earlier => shares(earlier, set)))
-    taken.push(free.min_by(set => (-set.members.size, set.squared_error)) else break)
+    apart = free.filter(set => {
+      not taken.any(earlier => {
+        (set.point - earlier.point).length() < spacing and is_position(set) and is_position(earlier)
+      })
+    })
+
+    taken.push(apart.min_by(set => (-set.members.size, set.squared_error)) else break)
   }
 
   taken.map(own => {
@@ -135,17 +146,22 @@ fn Witness.shortfall(self, place: Place, min_distance: F64) -> F64 {
 }
 
 // Returns the least squared error of any place that's within the limit of every sighting and far
-// enough from its camera, or none if there's no such place. This is the ellipsoid method. Each step
-// rules out half of a region that holds the answer: the half where a rule is more broken, or else
-// where the error is greater.
-fn least_error(rig: [Calibration], sightings: [Sighting], limit: F64, min_distance: F64) -> F64? {
+// enough from its camera, and that place, or none if there's no such place. This is the ellipsoid
+// method. Each step rules out half of a region that holds the answer: the half where a rule is more
+// broken, or else where the error is greater.
+fn least_error(
+  rig: [Calibration],
+  sightings: [Sighting],
+  limit: F64,
+  min_distance: F64,
+) -> (F64, Vector)? {
   witnesses = sightings.map(each => Witness.of(each, rig[each.camera], rig[sightings[0].camera]))
   var region = Ellipsoid {
     center: vec3(0.0, 0.0, 0.1),
     axes: [units[0] * 2.0, units[1] * 2.0, units[2] * 1e3],
   }
 
-  var least: F64? = none
+  var least: (F64, Place)? = none
   for _ in 0..450 {
     place = region.center
     rise = if place.z < 0.0 {
@@ -162,14 +178,17 @@ fn least_error(rig: [Calibration], sightings: [Sighting], limit: F64, min_distan
         is some(witness) {
       gradient(place, near => witness.shortfall(near, min_distance))
     } else {
-      least = min(least else F64.infinity(), squared_error_at(witnesses, place))
+      error = squared_error_at(witnesses, place)
+      if error < (least?.0 else F64.infinity()) { least = (error, place) }
       gradient(place, near => squared_error_at(witnesses, near))
     }
 
     region = region.without(rise) else break
   }
 
-  least
+  (error, place) = try least
+  first = rig[sightings[0].camera]
+  (error, first.position() + rotate(vec3(place.x, place.y, 1.0), -first.rotation) / place.z)
 }
 
 fn squared_error_at(witnesses: [Witness], place: Place) -> F64 {

@@ -5,7 +5,7 @@ import sightlines { Frame, Location, Options, Sighting, Vector, locate, locate_f
 import vectors { vec3 }
 import /src/reference { Calibration, any_mild_lens, picture_of, rotate }
 import /src/scenes { any_offset, any_point }
-import /src/slow_search { agreeing_sets, largest_sets, markers_among }
+import /src/slow_search { AgreeingSet, ModelMarker, agreeing_sets, largest_sets, markers_among }
 
 // Returns five cameras that are about `gap` radians apart on an arc, and see the origin.
 fn any_arc(edit rng: Rng, gap: F64) -> List<Calibration> {
@@ -133,15 +133,41 @@ fn any_frame(edit rng: Rng, rig: [Calibration], center: Vector, limit: F64) -> L
   sightings
 }
 
+// Whether a set gives a position goes by `locate`, on that set's sightings alone.
+fn model_markers(
+  sets: [AgreeingSet],
+  rig: [Calibration],
+  sightings: [Sighting],
+  options: Options,
+) -> List<ModelMarker> {
+  cameras = rig.map(each => each.camera())
+  markers_among(sets, options.min_spacing, set => {
+    alone = locate(cameras, set.members.map(i => sightings[i]), options) catch e { panic("{e}") }
+    alone.estimate is :position(_)
+  })
+}
+
+fn outline_of(markers: [ModelMarker]) -> List<(List<Int>, Bool)> {
+  markers.map(marker => (marker.set.members, marker.is_tied))
+}
+
 fn expect_best_markers(frame: Frame, rig: [Calibration], sightings: [Sighting], options: Options) {
-  Options { max_error, min_distance, min_views, .. } = options
-  possible = markers_among(agreeing_sets(rig, sightings, max_error, min_distance, min_views))
+  Options { max_error, min_distance, min_views, min_spacing, .. } = options
+  sets = agreeing_sets(rig, sightings, max_error, min_distance, min_views)
+  possible = model_markers(sets, rig, sightings, options)
 
   // As above, sets that only just agree may go either way.
   tighter = max_error * (1.0 - 2e-5)
-  sure = markers_among(agreeing_sets(rig, sightings, tighter, min_distance, min_views))
-  outline = possible.map(marker => (marker.set.members, marker.is_tied))
-  if sure.map(marker => (marker.set.members, marker.is_tied)) != outline { return }
+  sure_sets = agreeing_sets(rig, sightings, tighter, min_distance, min_views)
+  sure = model_markers(sure_sets, rig, sightings, options)
+  outline = outline_of(possible)
+  if outline_of(sure) != outline { return }
+
+  // So may sets that are only just twins, since the two solvers' positions differ a little.
+  for share in [0.999, 1.001] {
+    nudged = Options { ..options, min_spacing: min_spacing * share }
+    if outline_of(model_markers(sets, rig, sightings, nudged)) != outline { return }
+  }
 
   expect not frame.is_unfinished
   expect outline
@@ -170,6 +196,26 @@ test "a frame has the markers, the order and the ties that the rules give" (seed
   }
 
   options = Options { ..plain, min_angle_degrees, min_distance }
+  frame = locate_frame(rig.map(each => each.camera()), sightings, options)
+  expect_best_markers(frame, rig, sightings, options)
+}
+
+test "so does a frame with a least spacing" (seed: u32) {
+  set_time_limit(120s)
+  var rng = random.new(seed)
+  (rig, center, plain) = (any_arc(edit rng, 0.5), any_point(edit rng, 0.5), any_options(edit rng))
+  sightings = any_frame(edit rng, rig, center, plain.max_error)
+  min_distance = if each(false, true) {
+    (rig[rng.below(5)].position() - center).length()
+  } else {
+    0.0
+  }
+
+  // This is from half of what the limit covers at the markers, to more than their spread.
+  min_spacing = plain.max_error * 0.003 * (50.0).pow(rng.float())
+
+  // At the wider angle, cameras that are next to each other give only a direction.
+  options = Options { ..plain, min_angle_degrees: each(1.0, 45.0), min_distance, min_spacing }
   frame = locate_frame(rig.map(each => each.camera()), sightings, options)
   expect_best_markers(frame, rig, sightings, options)
 }
