@@ -6,7 +6,8 @@ import sightlines { Camera, Lens, Options, Sighting, Vector, locate_frame }
 import vectors { vec2, vec3 }
 
 // `hidden` is each view's chance of that, and `noise` is a standard deviation in pixels. Each
-// camera also has `strays` dots that are of no marker, among the others.
+// camera also has `strays` dots that are of no marker, among the others. `doubled` is each dot's
+// chance of having a spare, which is off by 1 pixel more each way, as a standard deviation.
 data Workload {
   cameras: Size,
   markers: Size,
@@ -14,7 +15,9 @@ data Workload {
   hidden: F64 = 0.3,
   noise: F64 = 0.3,
   strays: Size = 0,
+  doubled: F64 = 0.0,
   max_error: F64 = 2.0,
+  min_spacing: F64 = 0.0,
 }
 
 const workloads = [
@@ -31,6 +34,19 @@ const workloads = [
   Workload { cameras: 100, markers: 40, frames: 1 },
   Workload { cameras: 100, markers: 3, frames: 1, noise: 1.0 },
   Workload { cameras: 1_000, markers: 1, frames: 1, strays: 1 },
+  Workload { cameras: 8, markers: 40, frames: 500, min_spacing: 0.02 },
+  Workload { cameras: 8, markers: 40, frames: 500, doubled: 0.1 },
+  Workload { cameras: 8, markers: 40, frames: 500, doubled: 0.1, min_spacing: 0.02 },
+  Workload { cameras: 8, markers: 40, frames: 20, doubled: 1.0 },
+  Workload { cameras: 8, markers: 40, frames: 20, doubled: 1.0, min_spacing: 0.02 },
+  Workload { cameras: 8, markers: 40, frames: 20, min_spacing: 0.2 },
+  Workload { cameras: 8, markers: 40, frames: 20, min_spacing: 100.0 },
+  Workload { cameras: 16, markers: 200, frames: 10, doubled: 0.1 },
+  Workload { cameras: 16, markers: 200, frames: 10, doubled: 0.1, min_spacing: 0.02 },
+  Workload { cameras: 16, markers: 40, frames: 2, doubled: 1.0 },
+  Workload { cameras: 16, markers: 40, frames: 2, doubled: 1.0, min_spacing: 0.02 },
+  Workload { cameras: 16, markers: 200, frames: 1, min_spacing: 0.2 },
+  Workload { cameras: 16, markers: 200, frames: 1, min_spacing: 100.0 },
 ]
 
 fn main() {
@@ -47,7 +63,8 @@ fn measure(edit rng: Rng, workload: Workload) {
   })
 
   frames = List.filled_by(workload.frames, _ => any_frame(edit rng, cameras, workload))
-  options = Options { max_error: workload.max_error, min_views: 3, min_distance: 0.5 }
+  Workload { max_error, min_spacing, .. } = workload
+  options = Options { max_error, min_views: 3, min_distance: 0.5, min_spacing }
   start = Clock.monotonic()
   var found = 0, unfinished = 0
   for sightings in frames {
@@ -76,6 +93,10 @@ fn any_frame(edit rng: Rng, cameras: [Camera], workload: Workload) -> List<Sight
       exact = camera.project(point) else panic("every camera faces the stage")
       noise = vec2(rng.normal(), rng.normal()) * workload.noise
       sightings.push(Sighting { camera: i, pixel: exact + noise })
+      if workload.doubled > 0.0 and rng.chance(workload.doubled) {
+        spare = exact + noise + vec2(rng.normal(), rng.normal())
+        sightings.push(Sighting { camera: i, pixel: spare })
+      }
     }
   }
 
