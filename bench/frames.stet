@@ -45,6 +45,7 @@ const workloads = [
   Workload { cameras: 16, markers: 200, frames: 10, doubled: 0.1, min_spacing: 0.02 },
   Workload { cameras: 16, markers: 40, frames: 2, doubled: 1.0 },
   Workload { cameras: 16, markers: 40, frames: 2, doubled: 1.0, min_spacing: 0.02 },
+  Workload { cameras: 16, markers: 40, frames: 2, doubled: 1.0, min_spacing: 0.04 },
   Workload { cameras: 16, markers: 200, frames: 1, min_spacing: 0.2 },
   Workload { cameras: 16, markers: 200, frames: 1, min_spacing: 100.0 },
 ]

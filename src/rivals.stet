@@ -131,6 +131,7 @@ fn Goal.explore(
 
   cameras = count_cameras(open)
   if not @allows(kept.size + cameras, error) { return none }
+  var most_error = F64.infinity()  // No set here has more than this.
   if cameras == open.size {
     // If these all agree and won't do, nor will fewer of them, unless all that's wrong is that
     // they're a twin. Fewer of them may fit best somewhere else.
@@ -139,6 +140,7 @@ fn Goal.explore(
     if trials.fit(everything, limit) is some(found) {
       if not @allows(found.views.size, found.squared_error) { return none }
       if @is_met_by(found) { return found }
+      most_error = found.squared_error
     }
   }
 
@@ -150,6 +152,7 @@ fn Goal.explore(
     if not @allows(most, error) { continue }
     base = trials.fit(kept + [dot.view], limit) else continue
     if @is_met_by(base) { return base }
+    if @spacing is some(spacing) and spacing.confines(base, most_error) { continue }
     companions = @screen(base, candidates, most, limit, edit trials) else continue
 
     // allow(deep-input): each level takes a trial, and a view from another camera.

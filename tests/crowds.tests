@@ -72,6 +72,17 @@ test "so do 16 cameras with 200 markers, within the default trials" {
   expect_markers_found(16, 200, hidden: each(0.3, 0.0), frames: 1)
 }
 
+test "a twin that many cameras see doesn't use up the trials" {
+  (cameras, point) = (stage(each(16, 32)), vec3(0.1, 0.2, 1.0))
+  sightings = [point, point + vec3(0.0, 0.0, 0.005)].flat_map(place => {
+    List.filled_by(cameras.size, i => Sighting { camera: i, pixel: pixel_of(cameras[i], place) })
+  })
+
+  frame = locate_frame(cameras, sightings, Options { ..capture, min_spacing: each(0.01, 1.0) })
+  expect frame.markers.map(marker => marker.used.size) == [cameras.size]
+  expect not frame.is_unfinished
+}
+
 // The noise often passes the limit, and some dots are doubled, or are on the cameras' lights.
 fn any_messy_sightings(edit rng: Rng, cameras: [Camera]) -> List<Sighting> {
   var sightings = any_scene(edit rng, cameras, 10, 0.3, 1.5).sightings
