@@ -167,3 +167,117 @@ test "a frame has the markers that locating one at a time gives" (seed: u32) {
 
   expect locate(cameras, sightings, options).estimate is :unknown
 }
+
+// Gives each dot this chance of a spare, about a pixel away.
+fn with_spares(edit rng: Rng, sightings: [Sighting], chance: F64) -> List<Sighting> {
+  sightings + sightings.filter(_ => rng.chance(chance)).map(dot => {
+    Sighting { ..dot, pixel: dot.pixel + vec2(rng.normal(), rng.normal()) }
+  })
+}
+
+fn positions_of(frame: Frame) -> List<Vector> {
+  frame.markers.filter_map(marker => if marker.estimate is :position(at) { at } else { none })
+}
+
+// Returns the distance between the two nearest positions.
+fn least_gap(frame: Frame) -> F64 {
+  var points = positions_of(frame), least = F64.infinity()
+  while points.pop() is some(point) {
+    for other in points { least = min(least, (other - point).length()) }
+  }
+
+  least
+}
+
+test "with a tenth of the dots doubled, a spacing clears the twins and loses no marker" {
+  set_time_limit(120s)
+  var rng = random.new(1), with_twins = 0, answers = 0, false_answers = 0
+  cameras = stage(8)
+  for _ in 0..100 {
+    scene = any_scene(edit rng, cameras, 40, 0.3, 0.3)
+    sightings = with_spares(edit rng, scene.sightings, 0.1)
+    lax = locate_frame(cameras, sightings, capture)
+    if least_gap(lax) < 0.02 { with_twins += 1 }
+
+    frame = locate_frame(cameras, sightings, Options { ..capture, min_spacing: 0.02 })
+    expect least_gap(frame) >= 0.02 and not frame.is_unfinished
+    for point in scene.points {
+      was_found = lax.markers.any(marker => is_near(marker, point))
+      expect frame.markers.any(marker => is_near(marker, point)) == was_found
+    }
+
+    // Spares can also agree on a place that's just beyond the spacing, which counts as false here.
+    answers += frame.markers.size
+    real = scene.points.count(point => frame.markers.any(marker => is_near(marker, point)))
+    false_answers += frame.markers.size - real
+  }
+
+  expect with_twins >= 30
+  expect false_answers * 200 < answers
+}
+
+test "a frame that has no twins gets the same answer as with no spacing" (seed: u32) {
+  var rng = random.new(seed)
+  (cameras, options) = (stage(6), any_options(edit rng))
+  sightings = any_messy_sightings(edit rng, cameras)
+  lax = locate_frame(cameras, sightings, options)
+  min_spacing = min(least_gap(lax), 100.0) * each(1.0, 0.5)
+  expect locate_frame(cameras, sightings, Options { ..options, min_spacing }) == lax
+}
+
+// The spacing is from 3 mm to 3 m.
+fn any_spaced_options(edit rng: Rng) -> Options {
+  Options { ..any_options(edit rng), min_spacing: 0.003 * (1_000.0).pow(rng.float()) }
+}
+
+test "positions keep the spacing, whatever the order of the sightings" (seed: u32) {
+  var rng = random.new(seed)
+  (cameras, options) = (stage(6), any_spaced_options(edit rng))
+  var sightings = with_spares(edit rng, any_messy_sightings(edit rng, cameras), 0.4)
+  before = locate_frame(cameras, sightings, options)
+  expect least_gap(before) >= options.min_spacing
+  expect before.markers.map(marker => -marker.used.size).is_sorted()
+
+  rng.shuffle(edit sightings)
+  after = locate_frame(cameras, sightings, options)
+  expect after.markers.map(each => (each.estimate, each.choice))
+    == before.markers.map(each => (each.estimate, each.choice))
+}
+
+// Whatever `chosen` agrees on, with any of the sightings in `rest`, is nearer than the spacing to
+// one of the positions.
+fn expect_only_twins(
+  cameras: [Camera],
+  chosen: [Sighting],
+  rest: [Sighting],
+  positions: [Vector],
+  options: Options,
+) {
+  for i, next in rest {
+    views = chosen + [next]
+    if views.size >= 2 {
+      found = locate(cameras, views, Options { ..options, min_views: 2, max_trials: 20_000 })
+      if found.used.size < views.size { continue }
+      if views.size >= options.min_views {
+        expect found.estimate is :position(point)
+          and positions.any(kept => (point - kept).length() < options.min_spacing + 1e-4)
+      }
+    }
+
+    expect_only_twins(cameras, views, rest[..i], positions, options)
+  }
+}
+
+test "with a spacing, the leftovers of a finished frame agree on nothing but twins" (seed: u32) {
+  var rng = random.new(seed)
+  (cameras, options) = (stage(6), any_spaced_options(edit rng))
+  sightings = with_spares(edit rng, any_messy_sightings(edit rng, cameras), 0.4)
+  frame = locate_frame(cameras, sightings, options)
+  if frame.is_unfinished {
+    expect options.max_trials < 20_000
+    return
+  }
+
+  rest = frame.leftovers.map(entry => sightings[entry.sighting])
+  expect_only_twins(cameras, [], rest, positions_of(frame), options)
+}

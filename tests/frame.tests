@@ -277,15 +277,17 @@ test "a frame is unfinished if the search among a twin's sightings runs out" {
 
 type CameraIndex = Int where 0 <= it < 4
 
-test "any pixels, limit and least distance get an answer" (
+test "any pixels, limit, least distance and spacing get an answer" (
   pixels: [(CameraIndex, F64, F64)],
   limit: F64,
   distance: F64,
+  spacing: F64,
 ) {
   if not (limit.is_finite() and limit != 0.0 and distance.is_finite()) { return }
   sightings = the_three() + pixels.map(((camera, x, y)) => seen(camera, x, y))
   options = Options { max_error: limit.abs(), min_distance: distance.abs(), max_trials: 100 }
-  frame = locate_frame(studio(), sightings, options)
+  min_spacing = if each(false, true) and spacing.is_finite() { spacing.abs() } else { 0.0 }
+  frame = locate_frame(studio(), sightings, Options { ..options, min_spacing })
   listed = sets(frame).flatten() + frame.leftovers.map(entry => entry.sighting)
   expect listed.sorted() == List.filled_by(sightings.size, i => i)
 }
