@@ -47,6 +47,8 @@ pub fn locate_frame(
     lists_the_rest(result.leftovers, result.markers, sightings.size)
   }
 
+  claim if succeeds { keep_apart(result.markers, options.min_spacing) }
+
   claim if succeeds {
     every marker in result.markers { has_enough_cameras(marker.used, sightings, options) }
   }
@@ -97,6 +99,17 @@ spec fn share_no_sighting(markers: [Marker]) -> Bool {
   every i, marker in markers {
     every earlier in markers[..i] {
       every entry in marker.used { not uses(earlier, entry.sighting) }
+    }
+  }
+}
+
+// No two positions are nearer to each other than `spacing`.
+spec fn keep_apart(markers: [Marker], spacing: F64) -> Bool {
+  every i, marker in markers {
+    every earlier in markers[..i] {
+      if marker.estimate is :position(point) and earlier.estimate is :position(other) {
+        (point - other).length() >= spacing
+      }
     }
   }
 }
@@ -193,20 +206,29 @@ spec fn are_used_by(indexes: Set<Int>, placed: [Placed]) -> Bool {
 fn Input.place_all(self, groups: [Group]) -> (List<Placed>, Set<Int>) {
   claim every each in result.0 { @keeps_rules(each) }
   claim share_no_sighting(result.0.map(each => each.marker))
+  claim keep_apart(result.0.map(each => each.marker), @options.min_spacing)
   claim are_used_by(result.1, result.0)
 
   var placed = List<Placed>(), taken = Set<Int>()
   for group in groups {
     invariant every each in placed { @keeps_rules(each) }
     invariant share_no_sighting(placed.map(each => each.marker))
+    invariant keep_apart(placed.map(each => each.marker), @options.min_spacing)
     invariant are_used_by(taken, placed)
 
     next = @place(group, taken)
+    if placed.any(each => @are_too_near(next.marker, each.marker)) { panic("a group is no twin") }
     taken.extend(next.marker.used.map(entry => entry.sighting))
     placed.push(next)
   }
 
   (placed, taken)
+}
+
+fn Input.are_too_near(self, a: Marker, b: Marker) -> Bool {
+  a.estimate is :position(point)
+    and b.estimate is :position(other)
+    and not (point - other).length() >= @options.min_spacing
 }
 
 // Makes a marker of a group, none of whose sightings may be taken. As for a single marker, it
