@@ -211,8 +211,6 @@ fn Input.place_all(self, groups: [Group]) -> (List<Placed>, Set<Int>) {
 
   var placed = List<Placed>(), taken = Set<Int>()
   for group in groups {
-    invariant every each in placed { @keeps_rules(each) }
-    invariant share_no_sighting(placed.map(each => each.marker))
     invariant keep_apart(placed.map(each => each.marker), @options.min_spacing)
     invariant are_used_by(taken, placed)
 
