@@ -59,6 +59,7 @@ Conventions are OpenCV's. A camera's x is to the right, y is down and z is forwa
 | `min_views` | 2 | How many cameras have to agree. Two can't expose a mismatch that happens to be on the search line, so ask for 3 if you have them |
 | `max_trials` | 20,000 | How many sets of views may be tried, after the pairs, to make sure that none is larger |
 | `min_distance` | 0.0 | The least distance that a marker can be from a camera that sees it, in a straight line and in the world's units |
+| `min_spacing` | 0.0 | The least distance between two positions in a frame, likewise. `locate` only checks that it's finite and at least 0 |
 
 **Set `min_distance` if your cameras can see each other,** as motion capture cameras see each other's lights. A sighting of a camera's light agrees with any sighting at all by that camera, at a place right on its lens, and asking for three views doesn't stop that. For motion capture, try half a meter: `Options { min_distance: 0.5 }` if your unit is the meter, or 500 if it's the millimeter. Keep it under the nearest that a real marker gets, since a camera that's nearer loses its view. A camera that isn't used puts no limit on the answer, so two others that both sight its light still locate that light.
 
@@ -89,7 +90,8 @@ fn main() {
     Sighting { camera: 2, pixel: vec2(879.5, 640.2) },
   ]
 
-  frame = locate_frame(cameras, dots, Options { min_views: 3, min_distance: 0.5 })
+  options = Options { min_views: 3, min_distance: 0.5, min_spacing: 0.02 }
+  frame = locate_frame(cameras, dots, options)
   if frame.is_unfinished { Log.line("some markers may be wrong or missing") }
   for marker in frame.markers {
     if marker.choice is :tied { Log.line("another set of views agrees as well") }
@@ -105,20 +107,27 @@ fn main() {
 
 That prints `at 0.30 -0.20 1.40`, `at -0.40 0.10 0.60` and `left over sighting 4`.
 
-The largest set of views that agree is the first marker. Of sets that are as large, the one with less squared error goes first. The next is chosen likewise from the sightings that are still free, until no set of `min_views` cameras agrees. So where two markers make one dot in a camera, the earlier one gets it, and the later one needs enough other views. It returns:
+The largest set of views that agree is the first marker. Of sets that are as large, the one with less squared error goes first. The next is chosen likewise from the sightings that are still free, until no set of `min_views` cameras agrees, apart from the twins that are described below. So where two markers make one dot in a camera, the earlier one gets it, and the later one needs enough other views. It returns:
 
 - `markers`, in that order. Each has:
   - `estimate`: a `:position` or a `:direction`, which is the best fit of its own sightings.
   - `used`: the index and the error of each of those.
-  - `choice`: `:clear`, or `:unfinished` if its search ran out of trials, or `:tied` if it has a rival. That's a different set of as many views that agrees, shares a sighting with it, and needs none from a marker with more views.
+  - `choice`: `:clear`, or `:unfinished` if its search ran out of trials, or `:tied` if it has a rival. That's a different set of as many views that agrees, shares a sighting with it, and needs none from a marker with more views. A twin can be a rival.
 - `leftovers`: the index of each other sighting, and a reason: `:no_ray`, `:outdone(marker)` or `:no_agreement`. A sighting is outdone if it's within the limit of a marker that uses another from its camera, and `marker` is the index of the first such one.
-- `is_unfinished`: whether any search ran out of trials, even one that found no marker. `max_trials` is for each marker, and once more to make sure that none is left.
+- `is_unfinished`: whether any search ran out of trials, even one that found no marker. `max_trials` is for each marker, for each search among a twin's sightings, and once more to make sure that none is left.
 
 **Ask for three views if three cameras usually see each marker,** and above all if there are stray dots. Any two dots whose rays happen to meet make a marker of two views. With 8 cameras, 40 markers and 5 strays in each picture, two views gave about 50 markers a frame, and three gave about 40. The cost is any marker that's left with only two. With many strays, three can meet by chance too, so ask for more.
 
+**Set `min_spacing` if a marker can come through as two dots,** as a partly covered one often does. If `min_views` cameras each report it twice, the spare dots agree on a twin beside it. With no spacing, that's listed as a marker, and may say `:clear`. With one, a position that's nearer than `min_spacing` to an earlier marker's is a twin, and isn't listed. The earlier marker stays just as it is. A twin makes no twins of its own, and a direction is never a twin and makes none. A twin's sightings stay free for later markers, and are otherwise left over.
+
+Choose a little under the nearest that two real markers' centers ever get, to allow for the error in their positions. For balls, that's never less than a ball's width: try `min_spacing: 0.02` for 20 mm balls if your unit is the meter, and a little less if they can touch. Go wider if you know that they stay farther apart.
+- **A spacing that's too wide loses real markers,** without a warning. Of two that are nearer, the one with fewer views or more error is taken for a twin. Its dots are then strays, which can meet others by chance and make false markers.
+- **One that's too narrow lets twins through.** Spare dots that agree just beyond the spacing, or only on a direction, are a marker like any other. That goes for a few of a twin's dots too, even if all of them together are too near. So it should be several times what a pixel covers at the markers.
+
+With 8 cameras 5 m away, 40 markers, three views asked for and a tenth of the dots doubled, 100 frames had 59 markers too many. A spacing of 10 mm left 18 of those, and 20 mm left 3. Neither lost a real one.
+
 Some things the dots can't settle:
 - **Two cameras can pair the wrong dots,** if two markers are on the same search line. The pairing with less error goes first, right or wrong, and a wrong first pairing makes the second wrong too. Both then say `:tied`. A third view usually settles it.
-- **A marker's spare sightings can agree on a twin beside it,** if `min_views` cameras each report it twice. The twin is listed as a marker, and may say `:clear`.
 - **A camera's light is a marker like any other,** if enough other cameras see it.
 
 The search isn't exact. It fits views as `locate` does, and can fall short in the same places: where cameras are in line with a marker, a lens is about to fold, or `min_distance` leaves only a sliver of room. It may then lose a view, a tie or a marker, without a warning.
@@ -140,6 +149,19 @@ For whole frames, bench/frames.stet measured these times, on one core of a machi
 
 The time grows with the square of the sightings, and faster as the dots crowd to within a few limits of each other: 1,000 markers in that box took 10 s with 16 cameras. So keep `max_error` as tight as your noise allows.
 
+`min_spacing` costs little while twins are few, or have few views. In these frames, real markers are at least 50 mm apart, and a spare dot is about a pixel from its own.
+
+| Frame | No spacing | With a spacing |
+|-|-|-|
+| 8 cameras, 40 markers, a tenth of the dots doubled | 2.1 ms | 2.3 ms at 20 mm |
+| 16 cameras, 200 markers, a tenth doubled | 0.15 s | 0.15 s at 20 mm |
+| 8 cameras, 40 markers, every dot doubled | 13 ms | 74 ms at 20 mm |
+| 16 cameras, 40 markers, every dot doubled | 85 ms | 0.5 s at 40 mm, and 4 s at 20 mm |
+| 8 cameras, 40 markers, a spacing that's too wide | 2.3 ms | 2.8 ms at 200 mm |
+| 16 cameras, 200 markers, a spacing that's too wide | 0.15 s | 4.6 s at 200 mm |
+
+What's slow is a twin that has a dozen views or more, and is only just inside the spacing, since any few of them might agree outside it. The two times that are over a second ran out of trials, and those frames said so.
+
 ## What's proved
 These hold for every call of `locate`. The error limit, the least distance, the rules on depth and the number of views are checked on every call, against the answer itself. What's proved is that no answer gets past those checks, whatever the search does.
 - A position is in front of every camera that supports it, and at least `min_distance` from it. In each, the error that's reported is the distance from the sighting to `camera.project(position)`, and is within the limit.
@@ -150,15 +172,16 @@ These hold for every call of `locate`. The error limit, the least distance, the 
 - Each rejected sighting has its true reason. One that has a ray is `:out_of_view` if the answer is too near to its camera. Otherwise, one that's within the limit of the answer is only rejected if its camera has a used one that's at least as close.
 - The call fails exactly when an option is out of range or a sighting names a camera that isn't there.
 
-These hold for every call of `locate_frame` that returns. Each marker is likewise checked on every call, against the answer itself. Only a bug could make one fail its check, and the call would then panic.
+These hold for every call of `locate_frame` that returns. Each marker is likewise checked on every call, against the answer itself, and so is its distance from the others. Only a bug could make one fail its check, and the call would then panic.
 - No sighting supports two markers. Each is listed exactly once, under one marker or as left over, and each of those lists is in the caller's order.
 - Every marker keeps the first four rules above, on error, distance, depth and cameras.
+- No two positions are nearer to each other than `min_spacing`.
 - Each leftover has its true reason, and one that's outdone names the first marker that outdoes it. For a direction, that goes by the place that it points at.
 - The call fails exactly when `locate` would.
 
 A camera keeps the lens values that it's given, and also the position, if it's given one. No index or integer sum in the package can fail.
 
-The proofs stop in three places. They take `project`, `project_direction`, `ray` and the camera's axes as they are. They take the size of a blur as it is. And they say nothing of the search: an answer of `:unknown`, a direction in place of a position, a smaller set of views or any `choice` could keep them all. So could a frame with no markers, or with markers in any order. That no marker is left among the leftovers is only tested.
+The proofs stop in three places. They take `project`, `project_direction`, `ray` and the camera's axes as they are. They take the size of a blur as it is. And they say nothing of the search: an answer of `:unknown`, a direction in place of a position, a smaller set of views or any `choice` could keep them all. So could a frame with no markers, or with markers in any order. That no marker is left among the leftovers, and that the spacing removes only twins, are only tested.
 
 ## What's only tested
 - That a camera's pixels and rays are those of OpenCV's model, however it was made. They're compared with a separate writing of that model and with a sum done by hand, but not with OpenCV itself.
@@ -168,4 +191,5 @@ The proofs stop in three places. They take `project`, `project_direction`, `ray`
 - That a blur covers every ray within the error limit, so that noise doesn't give a depth to a marker that's infinitely far away. That's for limits up to 200 pixels, in lenses that may fold inside their pictures, with one focal length up to four times the other.
 - That a marker on a ray is within 0.05 pixels of the search line, out to the picture's edges and corners, and that the line only goes where the ray does.
 - That a frame's markers are the ones that the rules give, in their order, at their best fits and with their ties. That's compared with the same model, for five cameras and three markers whose dots mix, and with locating one marker at a time. On a stage with 8 cameras and 40 markers, 100 frames gave 3,959 of the 3,966 markers that three cameras saw, to within 2 cm, and nothing false.
-- That `locate` finds nothing among the leftovers of a frame that's finished, that a marker's trials are its own, that a frame which runs out of them says so, and that the order of the sightings changes neither the estimates nor their order.
+- That `locate` finds nothing among the leftovers of a frame that's finished and has no spacing, that a marker's trials are its own, that a frame which runs out of them says so, and that the order of the sightings changes neither the estimates nor their order.
+- That a spacing gives the markers and the ties that the rules give, by the same model, which asks `locate` which sets have a depth. That a frame with no twins gets the same answer as with no spacing, that a finished frame's leftovers agree on nothing but twins, and that `locate` takes no notice of the spacing.
