@@ -163,25 +163,30 @@ The time grows with the square of the sightings, and faster as the dots crowd to
 What's slow is a twin that has a dozen views or more, and is only just inside the spacing, since any few of them might agree outside it. The two times that are over a second ran out of trials, and those frames said so.
 
 ## What's proved
-These hold for every call of `locate`. The error limit, the least distance, the rules on depth and the number of views are checked on every call, against the answer itself. What's proved is that no answer gets past those checks, whatever the search does.
+These hold for every call that returns. The rules on error, distance, depth, cameras and spacing are checked on every call, against the answer itself. What's proved is that no answer gets past those checks, whatever the search does. A position that fails them gives way to a direction. If that fails too, `locate` says `:unknown`. `locate_frame` panics then, or if two positions are too near, which only a bug could cause.
+
+For every position or direction, from `locate` or `locate_frame`:
+- It has at least `min_views` sightings, each from a different camera.
 - A position is in front of every camera that supports it, and at least `min_distance` from it. In each, the error that's reported is the distance from the sighting to `camera.project(position)`, and is within the limit.
-- A direction's ray starts at the lowest-numbered camera that's used. It points at a place, perhaps infinitely far away, that's in front of every supporting camera, is at least `min_distance` from it, and appears there with the reported error, within the limit.
-- A position is only given if two of the used sightings' rays, by `camera.ray`, keep three rules. They're at least the least angle from parallel, they cross at more than their two blurs together, and each misses the other's camera by more than its blur. A ray's blur is the angle that the error limit allows it.
-- A position or a direction has at least `min_views` sightings, each from a different camera. An unknown estimate uses none.
-- Every sighting is listed exactly once, as used or rejected, and both lists are in the caller's order.
-- Each rejected sighting has its true reason. One that has a ray is `:out_of_view` if the answer is too near to its camera. Otherwise, one that's within the limit of the answer is only rejected if its camera has a used one that's at least as close.
-- The call fails exactly when an option is out of range or a sighting names a camera that isn't there.
+- A direction's ray starts at the lowest-numbered camera that's used. Some one place on it, perhaps infinitely far away, keeps that same rule. You aren't told where that place is, and with a `min_distance` of 0 it may be right at a lens. So the rest of the ray may be far from the other cameras' sightings.
+- A position has two sightings whose rays give it a depth. Call the angle that the error limit allows a ray its blur. The two rays are at least `min_angle_degrees` from parallel, they cross at more than their two blurs together, and each misses the other's camera by more than its blur.
 
-These hold for every call of `locate_frame` that returns. Each marker is likewise checked on every call, against the answer itself, and so is its distance from the others. Only a bug could make one fail its check, and the call would then panic.
+For `locate`:
+- Every sighting is listed exactly once, as used or rejected, and both lists are in the caller's order. An unknown estimate uses none.
+- If there's a position or a direction, each rejected sighting has its true reason. One that's within the limit is only rejected if it has no ray, or the answer is too near to its camera, or its camera has a used one that's at least as close.
+- If the estimate is unknown, each sighting is `:no_ray` if it has no ray, and otherwise `:no_agreement`.
+
+For `locate_frame`:
 - No sighting supports two markers. Each is listed exactly once, under one marker or as left over, and each of those lists is in the caller's order.
-- Every marker keeps the first four rules above, on error, distance, depth and cameras.
 - No two positions are nearer to each other than `min_spacing`.
-- Each leftover has its true reason, and one that's outdone names the first marker that outdoes it. For a direction, that goes by the place that it points at.
-- The call fails exactly when `locate` would.
+- A leftover is `:no_ray` just when it has no ray, and `:outdone` just when a marker outdoes it. It then names the first such marker. For a direction, that goes by the place above. Any other leftover is `:no_agreement`, even a twin's.
 
-A camera keeps the lens values that it's given, and also the position, if it's given one. No index or integer sum in the package can fail.
+Both calls fail exactly when an option is out of range or a sighting names a camera that isn't there. A camera keeps the lens values that it's given, and also the position, if it's given one. No index or integer sum in the package can fail.
 
-The proofs stop in three places. They take `project`, `project_direction`, `ray` and the camera's axes as they are. They take the size of a blur as it is. And they say nothing of the search: an answer of `:unknown`, a direction in place of a position, a smaller set of views or any `choice` could keep them all. So could a frame with no markers, or with markers in any order. That no marker is left among the leftovers, and that the spacing removes only twins, are only tested.
+The proofs leave out three things, which are only tested:
+- **The camera model.** They take `project`, `project_direction`, `ray` and the camera's axes as they are.
+- **The size of a blur.**
+- **The search.** It isn't proved that a marker is found, that it has the most views or the least error, or that its `choice` is right. Nor is it proved that a direction's rays are close to parallel, or that sightings with `:no_agreement` really agree on nothing. For a frame, the same goes for the markers' order, and for the spacing removing only twins.
 
 ## What's only tested
 - That a camera's pixels and rays are those of OpenCV's model, however it was made. They're compared with a separate writing of that model and with a sum done by hand, but not with OpenCV itself.
