@@ -1,12 +1,13 @@
 // Cameras at one place, as for photographs from a tripod. They give the same answer however their
 // poses were given.
 
+import random { Rng }
 import sightlines {
-  Camera, Leftover, Lens, Options, Ray, Sighting, Vector, locate, locate_frame, search_line,
+  Camera, Leftover, Lens, Options, Ray, Sighting, Used, Vector, locate, locate_frame, search_line,
 }
 import vectors { vec2, vec3 }
 import extra/space { Quat }
-import /src/scenes { aimed, origin }
+import /src/scenes { aimed, any_offset, any_point, origin, pixel_of }
 
 const lens = Lens.pinhole(1920, 1080, 1000.0)
 const tripod: Vector = vec3(1.0, 2.0, 3.0)
@@ -63,4 +64,112 @@ test "cameras that are really apart give a depth, however little that is" {
   cameras = [left, left + vec3(gap, 0.0, 0.0)].map(place => aimed(place, place + ahead, lens))
   expect locate(cameras, [seen(0, 959.5), seen(1, 859.5)]).estimate is :position(point)
     and (point - (left + ahead * (10.0 * gap))).length() < tolerance
+}
+
+// The same cameras twice: by their positions, and by their world-to-camera poses.
+data Shoot { middle: Vector, exact: List<Camera>, rounded: List<Camera> }
+
+// Each tripod takes up to four pictures of the middle, which may be far from the world's origin.
+fn any_shoot(edit rng: Rng, tripods: Int) -> Shoot {
+  middle = any_point(edit rng, (10.0).pow(6.0 * rng.float()))
+  var shoot = Shoot { middle, exact: [], rounded: [] }
+  for _ in 0..tripods {
+    way = any_point(edit rng, 1.0).normalize() else panic("it has a length")
+    position = middle - way * (4.0 + 4.0 * rng.float())
+    aim = Quat.rotation_between(vec3(0.0, 0.0, 1.0), way) else panic("both have a length")
+    for _ in 0..rng.between(1, 4) {
+      orientation = Quat.from_rotation_vector(any_point(edit rng, 0.2)).times(aim)
+      shoot.exact.push(Camera.new(position, orientation, lens))
+      shoot.rounded.push(by_extrinsics(position, orientation.inverse()))
+    }
+  }
+
+  shoot
+}
+
+// Each camera has a dot for each marker, though a third of those are mismatches. A mismatch may be
+// right on another tripod.
+fn any_dots(edit rng: Rng, shoot: Shoot, markers: Int) -> List<Sighting> {
+  var dots = List<Sighting>()
+  for _ in 0..markers {
+    point = shoot.middle + any_point(edit rng, 1.0)
+    for i, camera in shoot.exact {
+      other = shoot.exact[rng.below(shoot.exact.size)].position
+      pixel = if rng.chance(0.67) {
+        pixel_of(camera, point) + any_offset(edit rng, rng.float())
+      } else if rng.chance(0.3) and camera.project(other) is some(on_tripod) {
+        on_tripod
+      } else {
+        vec2(rng.float() * 1920.0, rng.float() * 1080.0)
+      }
+
+      dots.push(Sighting { camera: i, pixel })
+    }
+  }
+
+  dots
+}
+
+// Wherever the marker is on the ray, each picture from the ray's own tripod has it at one pixel.
+fn expect_ray_fits(ray: Ray, used: [Used], shoot: Shoot, dots: [Sighting]) {
+  for entry in used {
+    Sighting { camera, pixel } = dots[entry.sighting]
+    if (shoot.exact[camera].position - ray.origin).length() < 1e-6 {
+      expect (pixel_of(shoot.exact[camera], ray.at(1e6)) - pixel).length() < 2.001
+    }
+  }
+}
+
+test "a direction suits each picture from its tripod that it uses" (seed: u32) {
+  var rng = random.new(seed)
+  shoot = any_shoot(edit rng, each(1, 2, 3))
+  dots = any_dots(edit rng, shoot, 5)
+  found = locate(shoot.rounded, dots)
+  if found.estimate is :direction(ray) { expect_ray_fits(ray, found.used, shoot, dots) }
+  for marker in locate_frame(shoot.rounded, dots).markers {
+    if marker.estimate is :direction(ray) { expect_ray_fits(ray, marker.used, shoot, dots) }
+  }
+}
+
+fn expect_same_views(a: [Used], b: [Used]) {
+  expect a.map(entry => entry.sighting) == b.map(entry => entry.sighting)
+  for i, entry in a { expect (entry.error - b[i].error).abs() < 0.001 }
+}
+
+test "a marker is the same however the poses were given" (seed: u32) {
+  var rng = random.new(seed)
+  shoot = any_shoot(edit rng, each(1, 2, 3))
+  options = Options { min_views: rng.between(2, 3), min_distance: each(0.0, 0.5) }
+  dots = any_dots(edit rng, shoot, 2)
+  (exact, rounded) = (locate(shoot.exact, dots, options), locate(shoot.rounded, dots, options))
+  expect_same_views(rounded.used, exact.used)
+  expect rounded.choice == exact.choice
+  expect (rounded.estimate is :position(_)) == (exact.estimate is :position(_))
+}
+
+test "a frame is the same however the poses were given" (seed: u32) {
+  var rng = random.new(seed)
+  shoot = any_shoot(edit rng, each(1, 2, 3))
+  options = Options { min_views: rng.between(2, 3), min_distance: each(0.0, 0.5) }
+  dots = any_dots(edit rng, shoot, 3)
+  exact = locate_frame(shoot.exact, dots, options)
+  rounded = locate_frame(shoot.rounded, dots, options)
+  expect rounded.leftovers == exact.leftovers
+  expect rounded.markers.map(marker => (marker.choice, marker.estimate is :position(_)))
+    == exact.markers.map(marker => (marker.choice, marker.estimate is :position(_)))
+  for i, marker in rounded.markers { expect_same_views(marker.used, exact.markers[i].used) }
+}
+
+test "any ray from a tripod is a single pixel in each of its pictures" (seed: u32) {
+  var rng = random.new(seed)
+  shoot = any_shoot(edit rng, 1)
+  for dot in any_dots(edit rng, shoot, 1) {
+    ray = shoot.rounded[dot.camera].ray(dot.pixel) else panic("it's in the picture")
+    for camera in shoot.rounded {
+      for segment in search_line(ray, camera).segments {
+        expect segment.from == segment.to
+        expect (segment.from - pixel_of(camera, ray.at(1e6))).length() < 0.001
+      }
+    }
+  }
 }
