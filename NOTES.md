@@ -22,6 +22,8 @@
     - A twin isn't a marker, so leftovers may still agree on one.
 12. No two positions in a frame are nearer to each other than my least spacing.
 13. A frame that has no twins gets the same answer as with a spacing of 0.
+14. Cameras at one place give me the same answer, give or take rounding, however I gave their poses.
+    - Rounding can settle a tie between sets that have the same error. With a least distance of 0, it can also settle what agrees with a ray that runs exactly through another camera's lens.
 
 ## Other rules
 - The least angle is an option, 1 degree by default. Rays also count as parallel if the error limit alone could explain the angle between them.
@@ -42,7 +44,7 @@
 - A sighting may be outside its picture. The picture's size only crops search lines.
 - A lens reaches only as far from its axis as its distortion goes without folding back. Nothing beyond that is seen.
 - Views that could only agree within 0.002% of the error limit may be taken to disagree.
-- So may views that could only agree within the rounding of the world's coordinates. They may also give only a direction.
+- So may views that could only agree within the rounding of the world's coordinates. They may also give only a direction, but never a wrong one.
 - A fit doesn't approach a camera closer than about 1/100,000 of the distance to the farthest camera in its set. A marker that's closer than that may lose a view, or be placed too far away.
 - The order of the sightings doesn't change the estimate.
 

@@ -44,6 +44,10 @@ Conventions are OpenCV's. A camera's x is to the right, y is down and z is forwa
 | `camera.project(point)` | Returns a point's pixel, or none if it's behind the camera or beyond the lens's reach. |
 | `camera.ray(pixel)` | Returns the sight line through a pixel. |
 
+**Cameras whose positions differ only by rounding are at one place,** as photographs from one tripod are, however you gave their poses. Their views agree only if their rays point the same way, and give no depth by themselves. A ray from one is a single pixel to search in another. The line is drawn where the differences in x, y and z add up to 2e-14 of `|x| + |y| + |z|`, which is a tenth of a micrometer at 5,000 km from the origin. Cameras that are any farther apart can give a depth.
+
+**Set `min_distance` if cameras are only nearly together,** as they are when a tripod's poses were estimated one by one, or stored with few digits. Rays that point quite different ways can meet just in front of such cameras, so a mismatch can agree there. Use at least 1,000 times the gap between them, for a limit of 2 pixels and a focal length of 1,000.
+
 ## Locating a marker
 `locate(cameras, sightings, options)` handles one marker. It tries each pair of rays, keeps the largest set of views that agree, and moves the point to the least squared error that keeps all of them within the limit and at least `min_distance` from their cameras. A camera may offer several candidate sightings, of which at most one is used. It returns:
 
@@ -168,8 +172,8 @@ These hold for every call that returns. The rules on error, distance, depth, cam
 For every position or direction, from `locate` or `locate_frame`:
 - It has at least `min_views` sightings, each from a different camera.
 - A position is in front of every camera that supports it, and at least `min_distance` from it. In each, the error that's reported is the distance from the sighting to `camera.project(position)`, and is within the limit.
-- A direction's ray starts at the lowest-numbered camera that's used. Some one place on it, perhaps infinitely far away, keeps that same rule. You aren't told where that place is, and with a `min_distance` of 0 it may be right at a lens. So the rest of the ray may be far from the other cameras' sightings.
-- A position has two sightings whose rays give it a depth. Call the angle that the error limit allows a ray its blur. The two rays are at least `min_angle_degrees` from parallel, they cross at more than their two blurs together, and each misses the other's camera by more than its blur.
+- A direction's ray starts at the lowest-numbered camera that's used. Some one place on it, perhaps infinitely far away, keeps that same rule. You aren't told where that place is, and with a `min_distance` of 0 it may be right at a lens. So the rest of the ray may be far from the other cameras' sightings. That place is measured from a point, in practice the nearest camera, and cameras that are at one place with that point are taken to be right on it.
+- A position has two sightings whose rays give it a depth. Call the angle that the error limit allows a ray its blur. The two rays don't start at one place, they're at least `min_angle_degrees` from parallel, they cross at more than their two blurs together, and each misses the other's camera by more than its blur.
 
 For `locate`:
 - Every sighting is listed exactly once, as used or rejected, and both lists are in the caller's order. An unknown estimate uses none.
@@ -193,6 +197,7 @@ The proofs leave out three things, which are only tested:
 - That a marker is found, that its set of views is the largest, that it has the least error, and that ties are reported. For both positions and directions, `locate` is compared with a model that tries every set of sightings by its own projection and solver. That's for five cameras with mild lenses, seven sightings, and limits from 0.02 to 10 pixels. Larger and more awkward rigs are tested with known markers: near where a lens folds, in line, at distances that differ by up to 30,000 times, and far from the world's origin. The search isn't perfect there. Of 6 million such rigs, 8 lost a good view, and 13 got a position with more error than the true marker has. So a long `stet test --for` can find one.
 - That views which only agree too near neither win nor make a tie, and that views which also agree far enough away are kept, at their best fit there. That's compared with the same model, and tested with known markers that are right at the least distance, and with a ring of cameras that see each other's lights.
 - That rays which can give a depth do give a position, that a search which runs out of trials says so, and that the order of the sightings doesn't change the estimate.
+- That cameras at one place give the same marker, frame and search line by their world-to-camera poses as by their positions, and that a direction suits every picture from its own tripod that it uses.
 - That a blur covers every ray within the error limit, so that noise doesn't give a depth to a marker that's infinitely far away. That's for limits up to 200 pixels, in lenses that may fold inside their pictures, with one focal length up to four times the other.
 - That a marker on a ray is within 0.05 pixels of the search line, out to the picture's edges and corners, and that the line only goes where the ray does.
 - That a frame's markers are the ones that the rules give, in their order, at their best fits and with their ties. That's compared with the same model, for five cameras and three markers whose dots mix, and with locating one marker at a time. On a stage with 8 cameras and 40 markers, 100 frames gave 3,959 of the 3,966 markers that three cameras saw, to within 2 cm, and nothing false.

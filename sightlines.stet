@@ -13,7 +13,7 @@ import ./src/epipolar
 import ./src/grouping { Group, Grouping }
 import ./src/lens
 import ./src/spacing { Spacing }
-import ./src/spot { Spot, View }
+import ./src/spot { Spot, View, toward }
 import ./src/verdicts {
   Expected, Verdicts, has_distinct_cameras, is_in_order, is_true_reason, judge, lists_each_once,
 }
@@ -260,11 +260,6 @@ spec fn rejects_for_place(
         is_true_reason(entry.reason, sighting, pixel, sightings, found.used, options.max_error)
       }
   }
-}
-
-// The way from a position to the place `anchor + direction / nearness`, times the nearness.
-spec fn toward(place: Spot, position: Vector) -> Vector {
-  place.direction + (place.anchor - position) * place.nearness
 }
 
 // The place is at least this far from a position. Both sides are times the nearness.

@@ -7,6 +7,31 @@ import ./lens { Lens, Optics, Pixel, Slope }
 // A position or a direction in the world, in any unit of length. The axes are right-handed.
 pub type Vector = Vec3<F64>
 
+// Positions are one place if they differ by no more than this fraction of their size. Working a
+// position out from a world-to-camera pose can move it by an eighth of that.
+pub const place_rounding = 2e-14
+
+// Returns the way from one camera's position to another's, which is 0 if they're one place. Use it
+// for every such difference, since any two rays could meet across a gap that's only rounding.
+pub fn baseline(from: Vector, to: Vector) -> Vector {
+  claim identical(result, way_between(from, to))
+
+  way = to - from
+  if size_of(way) <= size_of(from) * place_rounding { vec3(0.0, 0.0, 0.0) } else { way }
+}
+
+// This is far quicker than a length, or the largest coordinate, and a fit needs it at every step.
+inline fn size_of(v: Vector) -> F64 { v.x.abs() + v.y.abs() + v.z.abs() }
+
+// The way from one position to another, which is 0 if they differ only by rounding.
+pub spec fn way_between(from: Vector, to: Vector) -> Vector {
+  opaque
+
+  gap = (to.x - from.x).abs() + (to.y - from.y).abs() + (to.z - from.z).abs()
+  size = from.x.abs() + from.y.abs() + from.z.abs()
+  if gap <= size * 2e-14 { vec3(0.0, 0.0, 0.0) } else { to - from }
+}
+
 // A sight line. In a ray from this package, `direction` has a length of 1.
 pub data Ray { origin: Vector, direction: Vector }
 

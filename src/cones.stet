@@ -2,7 +2,7 @@
 // cone around its ray, so views whose cones don't meet can't agree. These tests may pass views that
 // disagree, but never rule out any that agree.
 
-import ./camera { Vector }
+import ./camera { Vector, baseline }
 import ./depth { blur_of }
 import ./spot { View }
 
@@ -34,15 +34,15 @@ pub fn Stretch.overlaps(self, other: Stretch) -> Bool {
 pub fn Cone.crossed_by(self, other: Cone) -> Stretch? {
   // Rays that meet are in one plane with the line between their cameras. Most pairs are so far from
   // that, that it takes no square root to tell.
-  baseline = other.origin - @origin
-  twist = @direction.cross(other.direction).dot(baseline)
+  apart = baseline(@origin, other.origin)
+  twist = @direction.cross(other.direction).dot(apart)
   spread = @spread + other.spread
-  if twist * twist > spread * spread * baseline.length_squared() { return none }
+  if twist * twist > spread * spread * apart.length_squared() { return none }
 
-  axis = baseline.normalize() else return whole
+  axis = apart.normalize() else return whole
   if not spread.is_finite() { return whole }
   (here, there) = (Angle.between(axis, @direction), Angle.between(axis, other.direction))
-  length = baseline.dot(axis)
+  length = apart.dot(axis)
   if twist.abs() > (@spread * there.sine + other.spread * (here.sine + @spread)) * length {
     return none
   }

@@ -1,7 +1,7 @@
 // Decides whether two rays can say how far away a marker is.
 
 import vectors { vec2 }
-import ./camera { Camera, Vector }
+import ./camera { Camera, Vector, baseline, way_between }
 
 // A blur is made wider by at least this fraction, for the ways of turning that aren't walked.
 const allowance = 0.01
@@ -69,8 +69,8 @@ pub fn fix_depth(a: Beam, b: Beam, min_sine: F64) -> Bool {
 
 // A ray that runs through another camera meets every ray of that camera, right at its lens.
 fn Beam.misses(self, position: Vector) -> Bool {
-  baseline = position - @origin
-  @direction.cross(baseline).length() > @blur * baseline.length()
+  apart = baseline(@origin, position)
+  @direction.cross(apart).length() > @blur * apart.length()
 }
 
 // The rays are at least the least angle from parallel, the error limit couldn't explain the angle
@@ -85,6 +85,6 @@ pub spec fn keeps_depth_rules(a: Beam, b: Beam, min_sine: F64) -> Bool {
 }
 
 spec fn passes_clear_of(beam: Beam, position: Vector) -> Bool {
-  offset = position - beam.origin
+  offset = way_between(beam.origin, position)
   beam.direction.cross(offset).length() > beam.blur * offset.length()
 }

@@ -1,7 +1,7 @@
 // Draws a ray as another camera sees it, which is known as an epipolar line.
 
 import vectors { vec2, vec3 }
-import ./camera { Camera, Ray }
+import ./camera { Camera, Ray, baseline }
 import ./lens { Optics, Pixel, Slope }
 
 // How many pixels the segments may stray from the curve, where that's checked.
@@ -41,7 +41,7 @@ fn visible_slopes(ray: Ray, camera: Camera) -> (Slope, Slope)? {
 
   // The camera sees each point of the ray in a direction that's a mix of these two.
   far = try camera.to_local(ray.direction).normalize()
-  var near = camera.to_local(ray.origin - camera.position).normalize() else far
+  var near = camera.to_local(baseline(camera.position, ray.origin)).normalize() else far
   reach = camera.optics.picture_reach
 
   // A ray that's in line with the camera is seen end on, if at all.

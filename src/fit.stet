@@ -2,7 +2,7 @@
 // or coming too near to a camera.
 
 import vectors { vec3 }
-import ./camera { Vector }
+import ./camera { Vector, baseline }
 import ./depth { Beam, fix_depth }
 import ./equations { Bound, Change, Equations }
 import ./spot { Miss, Spot, View, is_seen, squared_error }
@@ -259,9 +259,8 @@ fn newton_step(views: [View], spot: Spot, penalty: Penalty) -> Step? {
   var equations = Equations.new(), span = 0.0
   for view in views {
     seen = try view.camera.project_with_gradients(spot.seen_from(view.camera.position))
-    baseline = spot.anchor - view.camera.position
-    span = max(span, baseline.max_abs_component())
-    moves = Moves { first, second, baseline }
+    moves = Moves { first, second, baseline: -baseline(spot.anchor, view.camera.position) }
+    span = max(span, moves.baseline.max_abs_component())
     if seen.overshoot > 0.0 {
       push = -penalty.rim_stiffness * seen.overshoot
       equations.add(moves.rate(seen.of_overshoot), push, penalty.rim_stiffness)
@@ -310,7 +309,7 @@ fn distant_change(
   var bounds = List<Bound>(), z_unit = 0.0
   for view in views {
     seen = spot.seen_from(view.camera.position)
-    moves = Moves { first, second, baseline: spot.anchor - view.camera.position }
+    moves = Moves { first, second, baseline: -baseline(spot.anchor, view.camera.position) }
     z_unit = (1.0 - distance_margin) / view.min_distance
     rate = moves.rate(try seen.normalize()) * z_unit - approach
     bounds.push(Bound { rate, slack: seen.length() * z_unit - spot.nearness })

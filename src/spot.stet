@@ -1,6 +1,6 @@
 // The two things that the solver works with: sightings as rays, and places where they may meet.
 
-import ./camera { Camera, Vector }
+import ./camera { Camera, Vector, baseline, way_between }
 import ./lens { Pixel }
 
 // Where a marker appears in one picture. `camera` is an index into the list of cameras.
@@ -30,7 +30,8 @@ pub fn View.error(self, spot: Spot) -> F64 {
 pub data Miss { error: F64, overshoot: F64 }
 
 // Like `error`, but carries on past the lens's reach. Returns none if the spot isn't in front.
-pub fn View.miss(self, spot: Spot) -> Miss? {
+// It's inline so that a loop over the views only sizes up the spot's anchor once.
+pub inline fn View.miss(self, spot: Spot) -> Miss? {
   slope = try @camera.slope_ahead(spot.seen_from(@camera.position))
   (overshoot, _) = @camera.optics.overshoot(slope)
   Miss { error: (@camera.optics.pixel(slope) - @sighting.pixel).length(), overshoot }
@@ -43,7 +44,17 @@ pub data Spot { anchor: Vector, direction: Vector, nearness: F64 }
 
 // Returns the direction from `position` to the spot, with no particular length.
 pub fn Spot.seen_from(self, position: Vector) -> Vector {
-  @direction + (@anchor - position) * @nearness
+  claim identical(result, toward(self, position))
+
+  @direction - baseline(@anchor, position) * @nearness
+}
+
+// The way from a position to the place `anchor + direction / nearness`, times the nearness. A
+// position that differs from the anchor only by rounding counts as the anchor.
+pub spec fn toward(place: Spot, position: Vector) -> Vector {
+  opaque
+
+  place.direction - way_between(place.anchor, position) * place.nearness
 }
 
 // Whether the spot is at least `distance` from `position`.
@@ -98,7 +109,7 @@ fn better_of(a: Spot, b: Spot, views: [View]) -> Spot {
 fn best_depth(guess: Spot, views: [View]) -> Spot {
   var span = 0.0
   for view in views {
-    span = max(span, (view.camera.position - guess.anchor).length())
+    span = max(span, baseline(guess.anchor, view.camera.position).length())
   }
 
   var best = guess, least = squared_miss(views, guess)
@@ -138,9 +149,9 @@ pub fn squared_error(views: [View], spot: Spot) -> F64 {
 fn crossing(along: View, views: [View]) -> Spot {
   var pull = 0.0, weight = 0.0
   for view in views {
-    baseline = view.direction.cross(along.camera.position - view.camera.position)
-    pull -= baseline.dot(view.direction.cross(along.direction))
-    weight += baseline.length_squared()
+    across = view.direction.cross(baseline(along.camera.position, view.camera.position))
+    pull += across.dot(view.direction.cross(along.direction))
+    weight += across.length_squared()
   }
 
   nearness = if pull > 0.0 and weight > 0.0 { pull / weight } else { 0.0 }
@@ -153,7 +164,7 @@ fn ahead_of_all(along: View, views: [View]) -> Spot {
   var near = 0.0, far = F64.infinity()
   for view in views {
     alignment = view.direction.dot(along.direction)
-    level = view.direction.dot(view.camera.position - along.camera.position) / alignment
+    level = view.direction.dot(baseline(along.camera.position, view.camera.position)) / alignment
     if alignment > 0.0 { near = max(near, level) }
     if alignment < 0.0 { far = min(far, level) }
   }

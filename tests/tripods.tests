@@ -88,8 +88,8 @@ fn any_shoot(edit rng: Rng, tripods: Int) -> Shoot {
 }
 
 // Each camera has a dot for each marker, though a third of those are mismatches. A mismatch may be
-// right on another tripod.
-fn any_dots(edit rng: Rng, shoot: Shoot, markers: Int) -> List<Sighting> {
+// on another tripod, and is then `off_tripod` pixels from its lens.
+fn any_dots(edit rng: Rng, shoot: Shoot, markers: Int, off_tripod: F64 = 0.5) -> List<Sighting> {
   var dots = List<Sighting>()
   for _ in 0..markers {
     point = shoot.middle + any_point(edit rng, 1.0)
@@ -98,7 +98,7 @@ fn any_dots(edit rng: Rng, shoot: Shoot, markers: Int) -> List<Sighting> {
       pixel = if rng.chance(0.67) {
         pixel_of(camera, point) + any_offset(edit rng, rng.float())
       } else if rng.chance(0.3) and camera.project(other) is some(on_tripod) {
-        on_tripod
+        on_tripod + any_offset(edit rng, off_tripod)
       } else {
         vec2(rng.float() * 1920.0, rng.float() * 1080.0)
       }
@@ -123,7 +123,7 @@ fn expect_ray_fits(ray: Ray, used: [Used], shoot: Shoot, dots: [Sighting]) {
 test "a direction suits each picture from its tripod that it uses" (seed: u32) {
   var rng = random.new(seed)
   shoot = any_shoot(edit rng, each(1, 2, 3))
-  dots = any_dots(edit rng, shoot, 5)
+  dots = any_dots(edit rng, shoot, 5, off_tripod: each(0.0, 0.5))
   found = locate(shoot.rounded, dots)
   if found.estimate is :direction(ray) { expect_ray_fits(ray, found.used, shoot, dots) }
   for marker in locate_frame(shoot.rounded, dots).markers {
@@ -131,9 +131,10 @@ test "a direction suits each picture from its tripod that it uses" (seed: u32) {
   }
 }
 
+// An answer may be almost at a lens, where rounding its position moves it in that picture.
 fn expect_same_views(a: [Used], b: [Used]) {
   expect a.map(entry => entry.sighting) == b.map(entry => entry.sighting)
-  for i, entry in a { expect (entry.error - b[i].error).abs() < 0.001 }
+  for i, entry in a { expect (entry.error - b[i].error).abs() < 0.1 }
 }
 
 test "a marker is the same however the poses were given" (seed: u32) {
@@ -144,7 +145,12 @@ test "a marker is the same however the poses were given" (seed: u32) {
   (exact, rounded) = (locate(shoot.exact, dots, options), locate(shoot.rounded, dots, options))
   expect_same_views(rounded.used, exact.used)
   expect rounded.choice == exact.choice
-  expect (rounded.estimate is :position(_)) == (exact.estimate is :position(_))
+  expect match (rounded.estimate, exact.estimate) {
+    (:position(a), :position(b)) => (a - b).length() < 0.001
+    (:direction(a), :direction(b)) => (a.at(1.0) - b.at(1.0)).length() < 0.001
+    (:unknown, :unknown) => true
+    else => false
+  }
 }
 
 test "a frame is the same however the poses were given" (seed: u32) {
