@@ -3,7 +3,8 @@
 
 import random { Rng }
 import sightlines {
-  Camera, Leftover, Lens, Options, Ray, Sighting, Used, Vector, locate, locate_frame, search_line,
+  Camera, Leftover, Lens, Marker, Options, Ray, Sighting, Used, Vector, locate, locate_frame,
+  search_line,
 }
 import vectors { vec2, vec3 }
 import extra/space { Quat }
@@ -64,6 +65,49 @@ test "cameras that are really apart give a depth, however little that is" {
   cameras = [left, left + vec3(gap, 0.0, 0.0)].map(place => aimed(place, place + ahead, lens))
   expect locate(cameras, [seen(0, 959.5), seen(1, 859.5)]).estimate is :position(point)
     and (point - (left + ahead * (10.0 * gap))).length() < tolerance
+}
+
+// Eight pictures of a wall, from left to right.
+fn panorama(position: Vector) -> List<Camera> {
+  List.filled_by(8, i => aimed(position, vec3(0.0, 0.2 * F64(i) - 0.7, 1.0), lens))
+}
+
+fn wall() -> List<Vector> {
+  List.filled_by(200, k => vec3(0.0, 0.2 * F64(k % 20) - 2.0, 0.1 * F64(k / 20)))
+}
+
+// Returns each marker in the wall's frame with its true point, and expects it to have its own dots.
+fn wall_markers(cameras: [Camera], min_distance: F64) -> List<(Vector, Marker)> {
+  points = wall()
+  dots = points.flat_map(point => {
+    List.filled_by(cameras.size, i => Sighting { camera: i, pixel: pixel_of(cameras[i], point) })
+  })
+
+  frame = locate_frame(cameras, dots, Options { min_views: 3, min_distance })
+  expect frame.markers.size == points.size
+  expect frame.leftovers.is_empty() and not frame.is_unfinished
+  frame.markers.map(marker => {
+    own = marker.used[0].sighting / cameras.size
+    expect marker.used.map(entry => entry.sighting / cameras.size) == List.filled(cameras.size, own)
+    (points[own], marker)
+  })
+}
+
+test "a clean frame from a tripod is finished, and each marker is a clear direction" {
+  position = vec3(5.0, 0.0, 1.5)
+  for (point, marker) in wall_markers(panorama(position), each(0.5, 0.0)) {
+    expect marker.choice == :clear
+    expect marker.estimate is :direction(ray)
+      and (ray.at((point - position).length()) - point).length() < 0.001
+  }
+}
+
+test "a clean frame from two tripods is finished, and has the true positions" {
+  cameras = panorama(vec3(5.0, 0.0, 1.5)) + panorama(vec3(4.0, 2.5, 2.6))
+  for (point, marker) in wall_markers(cameras, 0.5) {
+    expect marker.choice != :unfinished
+    expect marker.estimate is :position(found) and (found - point).length() < 0.001
+  }
 }
 
 // The same cameras twice: by their positions, and by their world-to-camera poses.
