@@ -1,7 +1,8 @@
 import random
 import vectors { vec2, vec3 }
+import ./consensus { fit_afresh }
 import ./rigs { Style, any_rig }
-import ./scenes { aimed, origin, views_of }
+import ./scenes { aimed, any_offset, any_point, origin, pixel_of, views_of }
 import ./spot { Sighting }
 
 // The cameras are 1 apart and look along y. Pixels are counted from the middle of the picture.
@@ -35,6 +36,24 @@ test "cameras in one place may meet at any depth" {
   sightings = List.filled_by(2, camera => Sighting { camera, pixel: vec2(9.0, 9.0) })
   cones = views_of(cameras, sightings).map(view => Cone.of(view, 2.0))
   expect cones[0].crossed_by(cones[1]) == whole
+}
+
+test "cones only meet if their views almost agree, however near their cameras are" (seed: u32) {
+  var rng = random.new(seed)
+  (marker, place) = (any_point(edit rng, 1.0), vec3(0.0, -5.0, 0.0))
+  cameras = [0.0, each(0.0, 1e-15, 1e-3, 1.0)].map(x => {
+    aimed(place + vec3(x, 0.0, 0.0), any_point(edit rng, 1.0))
+  })
+
+  sightings = List.filled_by(2, camera => {
+    miss = any_offset(edit rng, (100.0).pow(rng.float()))
+    Sighting { camera, pixel: pixel_of(cameras[camera], marker) + miss }
+  })
+
+  views = views_of(cameras, sightings)
+  if Cone.of(views[0], 2.0).crossed_by(Cone.of(views[1], 2.0)) is not none {
+    expect fit_afresh(views, 4.0) is not none
+  }
 }
 
 test "a marker is in the stretch where any two of its views cross" (seed: u32) {

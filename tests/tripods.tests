@@ -210,6 +210,22 @@ test "a frame is the same however the poses were given" (seed: u32) {
   for i, marker in rounded.markers { expect_same_views(marker.used, exact.markers[i].used) }
 }
 
+test "a frame from one tripod takes no trials, if its markers are well apart" (seed: u32) {
+  var rng = random.new(seed), dots = List<Sighting>()
+  shoot = any_shoot(edit rng, 1)
+  for k in 0..12 {
+    point =
+      shoot.exact[0].ray(vec2(700.0 + 20.0 * F64(k), 500.0))?.at(5.0) else panic("it has a ray")
+    for i, camera in shoot.exact {
+      if rng.chance(0.3) { continue }
+      dots.push(Sighting { camera: i, pixel: pixel_of(camera, point) + any_offset(edit rng, 0.5) })
+    }
+  }
+
+  frame = locate_frame(each(shoot.exact, shoot.rounded), dots, Options { max_trials: 0 })
+  expect not frame.is_unfinished
+}
+
 test "any ray from a tripod is a single pixel in each of its pictures" (seed: u32) {
   var rng = random.new(seed)
   shoot = any_shoot(edit rng, 1)
