@@ -197,7 +197,7 @@ The proofs leave out three things, which are only tested:
 - That a marker is found, that its set of views is the largest, that it has the least error, and that ties are reported. For both positions and directions, `locate` is compared with a model that tries every set of sightings by its own projection and solver. That's for five cameras with mild lenses, seven sightings, and limits from 0.02 to 10 pixels. Larger and more awkward rigs are tested with known markers: near where a lens folds, in line, at distances that differ by up to 30,000 times, and far from the world's origin. The search isn't perfect there. Of 6 million such rigs, 8 lost a good view, and 13 got a position with more error than the true marker has. So a long `stet test --for` can find one.
 - That views which only agree too near neither win nor make a tie, and that views which also agree far enough away are kept, at their best fit there. That's compared with the same model, and tested with known markers that are right at the least distance, and with a ring of cameras that see each other's lights.
 - That rays which can give a depth do give a position, that a search which runs out of trials says so, and that the order of the sightings doesn't change the estimate.
-- That cameras at one place give the same marker, frame and search line by their world-to-camera poses as by their positions, and that a direction suits every picture from its own tripod that it uses.
+- That cameras at one place give the same marker, frame and search line by their world-to-camera poses as by their positions, and that a direction suits every picture from its own tripod that it uses. That a clean frame from one tripod or two doesn't run out of trials.
 - That a blur covers every ray within the error limit, so that noise doesn't give a depth to a marker that's infinitely far away. That's for limits up to 200 pixels, in lenses that may fold inside their pictures, with one focal length up to four times the other.
 - That a marker on a ray is within 0.05 pixels of the search line, out to the picture's edges and corners, and that the line only goes where the ray does.
 - That a frame's markers are the ones that the rules give, in their order, at their best fits and with their ties. That's compared with the same model, for five cameras and three markers whose dots mix, and with locating one marker at a time. On a stage with 8 cameras and 40 markers, 100 frames gave 3,959 of the 3,966 markers that three cameras saw, to within 2 cm, and nothing false.

@@ -39,8 +39,11 @@ pub fn Cone.crossed_by(self, other: Cone) -> Stretch? {
   spread = @spread + other.spread
   if twist * twist > spread * spread * apart.length_squared() { return none }
 
-  axis = apart.normalize() else return whole
   if not spread.is_finite() { return whole }
+
+  // Cones from one place overlap at every depth, or at none.
+  axis = apart.normalize()
+    else return if (other.direction - @direction).length() <= spread { whole } else { none }
   (here, there) = (Angle.between(axis, @direction), Angle.between(axis, other.direction))
   length = apart.dot(axis)
   if twist.abs() > (@spread * there.sine + other.spread * (here.sine + @spread)) * length {
