@@ -2,7 +2,9 @@
 
 import math { tau }
 import random { Rng }
-import sightlines { Camera, Lens, Location, Options, Rejected, Sighting, Vector, locate }
+import sightlines {
+  Camera, Lens, Location, Options, Rejected, Sighting, Vector, locate, locate_frame,
+}
 import vectors { vec2, vec3 }
 import /src/scenes { aimed, any_offset, any_point, origin, pixel_of, sightings_of }
 
@@ -111,6 +113,26 @@ test "a marker at exactly the least distance is far enough, however tight the li
   found = locate(studio(), on_marker(), Options { min_distance: 2.5, max_error: each(2.0, 1e-6) })
   expect used_of(found) == [a, b, c]
   expect (position_of(found) - marker).length() < 1e-12
+}
+
+// The least distance is that of the nearest camera, and the pixels are exact.
+fn expect_position_from_all(places: [Vector], point: Vector) {
+  cameras = places.map(place => aimed(place, point, Lens.pinhole(1920, 1080, 1000.0)))
+  sightings = List.filled_by(cameras.size, i => seen(i, 959.5, 539.5))
+  min_distance = places.map(place => (point - place).length()).min() else panic("there's one")
+  found = locate(cameras, sightings, Options { min_distance })
+  expect found.estimate is :position(at) and (at - point).length() < 0.001
+  expect found.used.size == cameras.size and found.choice == :clear
+
+  expect locate_frame(cameras, sightings, Options { min_distance }).markers is [only]
+    and only.estimate is :position(at)
+    and (at - point).length() < 0.001
+    and only.used.size == cameras.size
+}
+
+test "a marker at exactly the least distance keeps its depth and its views" {
+  places = [vec3(-1.0, -2.0, 2.0), vec3(4.0, 0.0, 0.0), vec3(2.0, 4.0, 4.0)]
+  expect_position_from_all(places[..each(2, 3)], origin)
 }
 
 test "a camera that's too near is out of view, whatever its sightings' errors" {
