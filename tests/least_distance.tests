@@ -135,6 +135,24 @@ test "a marker at exactly the least distance keeps its depth and its views" {
   expect_position_from_all(places[..each(2, 3)], origin)
 }
 
+test "so does any other, in any unit and anywhere in the world" (seed: u32) {
+  var rng = random.new(seed)
+  (shift, is_whole) = (each(0.0, 1.0, 1e6), each(true, false))
+  for _ in 0..5 {
+    unit = if is_whole { 1.0 } else { (10.0).pow(6.0 * rng.float() - 3.0) }
+    point = any_point(edit rng, shift * unit)
+
+    // The first two are at a wide angle, and all are to one side, which leaves room on the other.
+    sides = [-6.0, 6.0, 0.0, 0.0][..rng.between(2, 4)]
+    places = sides.map(y => {
+      offset = vec3(6.0, y, 0.0) + any_point(edit rng, 4.0)
+      point + (if is_whole { offset.map(each => each.round()) } else { offset }) * unit
+    })
+
+    expect_position_from_all(places, point)
+  }
+}
+
 test "a camera that's too near is out of view, whatever its sightings' errors" {
   (min_angle_degrees, is_position) = each((1.0, true), (90.0, false))
   sightings = on_marker() + [seen(c, 900.0, 100.0), seen(c, F64.nan(), 0.0)]
