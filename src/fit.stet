@@ -113,7 +113,12 @@ fn Fit.has_depth(self, limit: F64, min_sine: F64) -> Bool {
 pub fn Fit.spot_for_position(self, limit: F64) -> Spot {
   point = @spot.position() else return @spot
   if bears_rounding(@views, @spot, limit) { return @spot }
-  farther = with_distance(@views, least => least + point.length() * F64.epsilon())
+
+  // Both the position and its distance from a camera are rounded, each in proportion to its size.
+  farther = with_distance(@views, least => {
+    least * (1.0 + distance_margin) + point.length() * F64.epsilon()
+  })
+
   for room in [1e-5, 1e-4, 3e-4, 1e-3, 3e-3, 1e-2, 1e-1] {
     tighter = fit(copy farther, @spot, limit * (1.0 - room)) else break
     if bears_rounding(@views, tighter.spot, limit) { return tighter.spot }
