@@ -210,6 +210,23 @@ test "a frame is the same however the poses were given" (seed: u32) {
   for i, marker in rounded.markers { expect_same_views(marker.used, exact.markers[i].used) }
 }
 
+test "tripods keep every view of a marker at exactly the least distance" (seed: u32) {
+  var rng = random.new(seed)
+  Shoot { middle, rounded, .. } = any_shoot(edit rng, each(2, 3))
+  dots = List.filled_by(rounded.size, i => {
+    Sighting { camera: i, pixel: pixel_of(rounded[i], middle) }
+  })
+
+  min_distance =
+    rounded.map(camera => (middle - camera.position).length()).min() else panic("there's a camera")
+  found = locate(rounded, dots, Options { min_distance })
+  expect found.used.size == dots.size
+  expect (found.estimate is :position(_)) == (locate(rounded, dots).estimate is :position(_))
+  expect locate_frame(rounded, dots, Options { min_distance }).markers is [only]
+    and only.used.size == dots.size
+    and (only.estimate is :position(_)) == (found.estimate is :position(_))
+}
+
 test "a frame from one tripod takes no trials, if its markers are well apart" (seed: u32) {
   var rng = random.new(seed), dots = List<Sighting>()
   shoot = any_shoot(edit rng, 1)
