@@ -264,7 +264,8 @@ spec fn rejects_for_place(
 
 // The place is at least this far from a position. Both sides are times the nearness.
 spec fn is_at_least(place: Spot, position: Vector, distance: F64) -> Bool {
-  toward(place, position).length() >= distance * place.nearness
+  (place.direction + (place.anchor - position) * place.nearness).length()
+    >= distance * place.nearness
 }
 
 // Two of the used sightings' rays keep all three rules on depth.

@@ -313,8 +313,8 @@ fn distant_change(
   approach = vec3(0.0, 0.0, 1.0)
   var bounds = List<Bound>(), z_unit = 0.0
   for view in views {
-    seen = spot.seen_from(view.camera.position)
-    moves = Moves { first, second, baseline: -baseline(spot.anchor, view.camera.position) }
+    seen = spot.offset_from(view.camera.position)
+    moves = Moves { first, second, baseline: spot.anchor - view.camera.position }
     z_unit = (1.0 - distance_margin) / view.min_distance
     rate = moves.rate(try seen.normalize()) * z_unit - approach
     bounds.push(Bound { rate, slack: seen.length() * z_unit - spot.nearness })

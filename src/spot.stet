@@ -1,5 +1,6 @@
 // The two things that the solver works with: sightings as rays, and places where they may meet.
 
+import vectors { vec3 }
 import ./camera { Camera, Vector, baseline, way_between }
 import ./lens { Pixel }
 
@@ -57,9 +58,15 @@ pub spec fn toward(place: Spot, position: Vector) -> Vector {
   place.direction - way_between(place.anchor, position) * place.nearness
 }
 
+// Like `seen_from`, but from the very position, even if that's at one place with the anchor. The
+// least distance goes by this, so that it's the same wherever the spot is anchored.
+pub fn Spot.offset_from(self, position: Vector) -> Vector {
+  @direction + (@anchor - position) * @nearness
+}
+
 // Whether the spot is at least `distance` from `position`.
 pub fn Spot.is_beyond(self, position: Vector, distance: F64) -> Bool {
-  @seen_from(position).length() >= distance * @nearness
+  @offset_from(position).length() >= distance * @nearness
 }
 
 // Returns none if the spot is infinitely far away.
@@ -70,7 +77,9 @@ pub fn Spot.position(self) -> Vector? {
 
 // Returns the same place, anchored at the nearest of the views' cameras. There has to be a view.
 pub fn Spot.anchored_nearby(self, views: [View]) -> Spot {
+  // A move to another camera at the same place would take the spot along with it.
   anchor = nearest(views, self).camera.position
+  if baseline(@anchor, anchor) == vec3(0.0, 0.0, 0.0) { return self }
   direction = @seen_from(anchor)
   length = direction.length()
   Spot { anchor, direction: direction / length, nearness: @nearness / length }
