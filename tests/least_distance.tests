@@ -153,6 +153,14 @@ test "so does any other, in any unit and anywhere in the world" (seed: u32) {
   }
 }
 
+test "so does one that's right between two cameras, though others block one side" {
+  var rng = random.new(1)
+  for _ in 0..200 {
+    places = List.filled_by(3, _ => any_point(edit rng, 1.0).normalize_or_zero() * 3.0)
+    expect_position_from_all(places + [-places[0]], origin)
+  }
+}
+
 test "a camera that's too near is out of view, whatever its sightings' errors" {
   (min_angle_degrees, is_position) = each((1.0, true), (90.0, false))
   sightings = on_marker() + [seen(c, 900.0, 100.0), seen(c, F64.nan(), 0.0)]
