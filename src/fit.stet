@@ -36,8 +36,7 @@ pub fn fit(take views: List<View>, start: Spot, limit: F64) -> Fit? {
   plain = Penalty { wall: limit * (1.0 - margin), pull: 1.0, stiffness: 0.0, keeps_away: false }
   var spot = try settle(views, start, plain, limit)
   if not is_far_enough(views, spot) {
-    spot = settle_farther(views, spot, plain, limit)
-      else try settle_farther(views, try nudged(views, spot, limit), plain, limit)
+    spot = settle_farther(views, spot, plain, limit) else try step_aside(views, spot, plain, limit)
   }
 
   Fit { squared_error: squared_error(views, spot), views, spot }
@@ -61,16 +60,20 @@ fn settle_farther(views: [View], start: Spot, plain: Penalty, limit: F64) -> Spo
   settle(views, spot, Penalty { ..plain, keeps_away: true }, limit)
 }
 
-// Turns a spot a little to one side, by less than the limit. Right between two cameras that face
-// each other, the only way out is sideways, but a step has no side to choose.
-fn nudged(views: [View], spot: Spot, limit: F64) -> Spot? {
+// Like `settle_farther`, but first turns the spot a little to one side, by less than the limit.
+// Right between two cameras that face each other, the only way out is sideways, but a step has no
+// side to choose.
+fn step_aside(views: [View], spot: Spot, plain: Penalty, limit: F64) -> Spot? {
   first = try spot.direction.unit_perpendicular()
   angle = min(limit / (try views.first()).camera.optics.lens.fx / 4.0, 0.01)
-  moved(
-    spot,
-    Step { turn: (first + spot.direction.cross(first)) * angle, approach: 0.0, gain: 0.0 },
-    1.0,
-  )
+  aside = Step { turn: (first + spot.direction.cross(first)) * angle, approach: 0.0, gain: 0.0 }
+  found = settle_farther(views, moved(spot, aside, 1.0), plain, limit)
+  if found is not none { return found }
+
+  // Other cameras may block that side. The other is only worth the time for a spot that's right at
+  // the least distance, since most that come here have no way out.
+  if not is_far_enough(with_distance(views, least => least * (1.0 - 1e-8)), spot) { return none }
+  settle_farther(views, moved(spot, aside, -1.0), plain, limit)
 }
 
 // Makes the least move that takes a spot far enough from every camera.
