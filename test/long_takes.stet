@@ -2,8 +2,9 @@
 // program to show, since a test's clock is simulated.
 
 import math { tau }
+import random
 import sightlines { Camera, Frame, Lens, Sighting, Vector, locate_frame }
-import vectors { vec3 }
+import vectors { vec2, vec3 }
 
 // Four times the pictures take 16 times as long by the square, and 64 by the cube.
 const most_growth = 30.0
@@ -22,9 +23,48 @@ fn main() {
       and only.choice == :clear
       and not frame.is_unfinished
   })
+
+  expect_square("a frame of two markers in turn", 500, slipping, shot => finds(shot, 2))
+  expect_square("a frame of four markers", 250, stacked, shot => finds(shot, 4))
+  expect_square("a frame of markers that are often hidden", 250, flickering, shot => finds(shot, 4))
+  expect_square("a frame with strays", 500, straying, shot => finds(shot, 1))
+}
+
+// Whether a frame is finished, and has this many markers that at least a third of the pictures see.
+fn finds(shot: Take, count: Int) -> Bool {
+  frame = frame_of(shot)
+  not frame.is_unfinished
+    and frame.markers.count(each => each.used.size * 3 >= shot.cameras.size) == count
 }
 
 fn one_marker(count: Size) -> Take { circling(count, _ => [marker]) }
+
+// The tracker slips to a neighbor for the last two fifths of the take.
+fn slipping(count: Size) -> Take {
+  circling(count, i => [if i * 5 < count * 3 { marker } else { vec3(0.3, 0.2, 0.8) }])
+}
+
+// For those two fifths it's at random pixels instead.
+fn straying(count: Size) -> Take {
+  var shot = one_marker(count), rng = random.new(1)
+  for edit sighting in shot.sightings[count * 3 / 5..] {
+    sighting.pixel = vec2(rng.float() * 1920.0, rng.float() * 1080.0)
+  }
+
+  shot
+}
+
+fn stack() -> List<Vector> { [0.6, 0.9, 1.2, 1.5].map(z => vec3(0.0, 0.0, z)) }
+
+fn stacked(count: Size) -> Take { circling(count, _ => stack()) }
+
+// Three in ten of the stack's dots are hidden, and the rest are noisy.
+fn flickering(count: Size) -> Take {
+  var shot = stacked(count), rng = random.new(1)
+  shot.sightings.retain(_ => rng.chance(0.7))
+  for edit sighting in shot.sightings { sighting.pixel += vec2(rng.normal(), rng.normal()) * 0.3 }
+  shot
+}
 
 // The camera goes once around. `points_in` gives the markers that are seen in each picture.
 fn circling(count: Size, points_in: fn(Int) -> List<Vector>) -> Take {
