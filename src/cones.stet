@@ -30,8 +30,9 @@ pub fn Stretch.overlaps(self, other: Stretch) -> Bool {
   @least <= other.most and other.least <= @most
 }
 
-// Returns the part of this cone that the other may cross, or none if they don't meet.
-pub fn Cone.crossed_by(self, other: Cone) -> Stretch? {
+// Returns the part of this cone that the other may cross, or none if they don't meet. It's
+// inline because a frame asks this of nearly every pair of dots.
+pub inline fn Cone.crossed_by(self, other: Cone) -> Stretch? {
   // Rays that meet are in one plane with the line between their cameras. Most pairs are so far from
   // that, that it takes no square root to tell.
   apart = baseline(@origin, other.origin)

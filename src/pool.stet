@@ -35,15 +35,52 @@ pub fn Pool.remove(edit self, views: [View]) {
 pub fn Pool.companions(self, seed: View, size: Int, barred: Set<Int>) -> List<Dot> {
   cone = Cone.of(seed, @limit)
   var crossings = List<Crossing>()
-  for dot in @dots {
+  for i, dot in @dots {
+    if crossings.size + 1 + (@dots.size - i) < size { return [] }  // Too few dots are left.
     if dot.view.sighting.camera == seed.sighting.camera { continue }
     stretch = cone.crossed_by(dot.cone) else continue
     if not barred.has(dot.view.index) { crossings.push(Crossing { dot, stretch }) }
   }
 
   // The first test is far quicker, and leaves little for the second.
-  at_one_depth = with_partners(crossings, size, (a, b) => a.stretch.overlaps(b.stretch))
-  with_partners(at_one_depth, size, may_share_set).map(each => each.dot)
+  with_partners(at_one_depth(crossings, size), size).map(each => each.dot)
+}
+
+// Where a crossing starts or ends, along the seed's cone. `slot` stands for its camera.
+data Edge { nearness: F64, slot: Int, is_start: Bool }
+
+// Keeps the crossings that reach a depth which enough cameras cross for a set of `size`. It goes
+// along the seed's cone once. A marker has a seed for each of its views, so comparing each seed's
+// crossings in pairs would take the cube of the views.
+fn at_one_depth(crossings: [Crossing], size: Int) -> List<Crossing> {
+  by_camera = crossings.chunks_by(each => each.dot.view.sighting.camera)
+  if by_camera.size + 1 < size { return [] }
+
+  // The sort is stable, so stretches that only touch count as overlapping.
+  var edges = List<Edge>()
+  for is_start in [true, false] {
+    for slot, own in by_camera {
+      for each in own {
+        nearness = if is_start { each.stretch.least } else { each.stretch.most }
+        edges.push(Edge { nearness, slot, is_start })
+      }
+    }
+  }
+
+  edges.sort_by(edge => edge.nearness)
+  var open = List.filled(by_camera.size, 0), cameras = 1, depths = List<F64>()
+  for Edge { nearness, slot, is_start } in edges {
+    edit stretches = open.get(slot) else panic("each camera has a slot")
+    if stretches == 0 { cameras += 1 }
+    stretches += if is_start { 1 } else { -1 }
+    if stretches == 0 { cameras -= 1 }
+    if is_start and cameras >= size { depths.push(nearness) }
+  }
+
+  crossings.filter(each => {
+    next = depths.get(depths.partition_point(nearness => nearness < each.stretch.least))
+    next is some(nearness) and nearness <= each.stretch.most
+  })
 }
 
 fn may_share_set(a: Crossing, b: Crossing) -> Bool {
@@ -51,30 +88,21 @@ fn may_share_set(a: Crossing, b: Crossing) -> Bool {
 }
 
 // Drops crossings until each that's left has partners in enough cameras for a set of `size`.
-fn with_partners(
-  take crossings: List<Crossing>,
-  size: Int,
-  are_partners: fn(Crossing, Crossing) -> Bool,
-) -> List<Crossing> {
+fn with_partners(take crossings: List<Crossing>, size: Int) -> List<Crossing> {
   loop {
-    kept = crossings.filter(a => has_partners(a, crossings, size, b => are_partners(a, b)))
+    kept = crossings.filter(each => has_partners(each, crossings, size))
     if kept.size == crossings.size { return kept }
     crossings = kept
   }
 }
 
-fn has_partners(
-  crossing: Crossing,
-  others: [Crossing],
-  size: Int,
-  is_partner: fn(Crossing) -> Bool,
-) -> Bool {
+fn has_partners(crossing: Crossing, others: [Crossing], size: Int) -> Bool {
   own = crossing.dot.view.sighting.camera
   var cameras = 2, counted = own  // The set has the seed and this crossing already.
   for other in others {
     if cameras >= size { break }
     camera = other.dot.view.sighting.camera
-    if is_partner(other) and camera != own and camera != counted {
+    if camera != own and camera != counted and may_share_set(crossing, other) {
       cameras += 1
       counted = camera
     }

@@ -22,6 +22,24 @@ test "a view's companions are its marker's other views, if there are enough" {
   expect indexes(pool.companions(views[2], 2, Set())) == [4, 6]
 }
 
+test "a depth needs enough different cameras, and stretches that only touch share it" {
+  var rng = random.new(1)
+  cameras = any_ring(edit rng, 3)
+  dots = Pool.of(views_of(cameras, sightings_of(edit rng, cameras, origin, 0.0)), 2.0).dots
+
+  // The first camera's two overlap each other, and the second camera's last reaches neither.
+  crossings = [
+    (0, 1.0, 3.0),
+    (0, 2.0, 4.0),
+    (1, 4.0, 5.0),
+    (1, 6.0, F64.infinity()),
+    (2, 7.0, 8.0),
+  ].map(((camera, least, most)) => Crossing { dot: dots[camera], stretch: Stretch { least, most } })
+
+  starts_for = [2, 3, 4].map(size => at_one_depth(crossings, size).map(each => each.stretch.least))
+  expect starts_for == [[1.0, 2.0, 4.0, 6.0, 7.0], [2.0, 4.0, 6.0, 7.0], []]
+}
+
 test "a crowd hides none of a marker's views" (seed: u32) {
   var rng = random.new(seed)
   cameras = any_ring(edit rng, 6)

@@ -14,7 +14,7 @@ const marker: Vector = vec3(0.0, 0.0, 1.2)
 data Take { cameras: List<Camera>, sightings: List<Sighting> }
 
 fn main() {
-  expect_square("a frame of one marker", 500, one_marker, shot => {
+  expect_square("a frame of one marker", 1_250, one_marker, shot => {
     frame = frame_of(shot)
     frame.markers is [only]
       and only.estimate is :position(point)
