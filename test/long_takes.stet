@@ -3,7 +3,7 @@
 
 import math { tau }
 import random
-import sightlines { Camera, Frame, Lens, Sighting, Vector, locate_frame }
+import sightlines { Camera, Frame, Lens, Location, Sighting, Vector, locate, locate_frame }
 import vectors { vec2, vec3 }
 
 // Four times the pictures take 16 times as long by the square, and 64 by the cube.
@@ -14,6 +14,11 @@ const marker: Vector = vec3(0.0, 0.0, 1.2)
 data Take { cameras: List<Camera>, sightings: List<Sighting> }
 
 fn main() {
+  time_frames()
+  time_markers()
+}
+
+fn time_frames() {
   expect_square("a frame of one marker", 1_250, one_marker, shot => {
     frame = frame_of(shot)
     frame.markers is [only]
@@ -28,6 +33,32 @@ fn main() {
   expect_square("a frame of four markers", 250, stacked, shot => finds(shot, 4))
   expect_square("a frame of markers that are often hidden", 250, flickering, shot => finds(shot, 4))
   expect_square("a frame with strays", 500, straying, shot => finds(shot, 1))
+}
+
+fn time_markers() {
+  expect_square("a tracker that slips", 625, slipping, keeps_the_first)
+  expect_ratio("that against strays", slipping(1_250), straying(1_250), 1.2, keeps_the_first)
+  expect_square("four candidates", 150, stacked, shot => {
+    found = location_of(shot)
+    is_in_stack(found)
+      and found.used.size == shot.cameras.size
+      and found.rejected.all(entry => entry.reason is :too_far(_))
+      and found.choice != :clear
+  })
+}
+
+// Whether the answer is the marker, from the first three fifths of the pictures.
+fn keeps_the_first(shot: Take) -> Bool {
+  found = location_of(shot)
+  found.estimate is :position(point)
+    and is_near(point, marker)
+    and found.used.map(entry => entry.sighting) == List.filled_by(shot.cameras.size * 3 / 5, i => i)
+    and found.rejected.all(entry => entry.reason is :too_far(_))
+    and found.choice != :tied
+}
+
+fn is_in_stack(found: Location) -> Bool {
+  found.estimate is :position(point) and stack().any(each => is_near(point, each))
 }
 
 // Whether a frame is finished, and has this many markers that at least a third of the pictures see.
@@ -86,6 +117,10 @@ fn circling(count: Size, points_in: fn(Int) -> List<Vector>) -> Take {
 fn aimed_from(position: Vector) -> Camera {
   (middle, up) = (vec3(0.0, 0.0, 1.0), vec3(0.0, 0.0, 1.0))
   Camera.looking_at(position, middle, up, Lens.pinhole(1920, 1080, 1000.0)) catch e { panic("{e}") }
+}
+
+fn location_of(shot: Take) -> Location {
+  locate(shot.cameras, shot.sightings) catch e { panic("{e}") }
 }
 
 fn frame_of(shot: Take) -> Frame {
