@@ -45,6 +45,14 @@ fn time_markers() {
       and found.rejected.all(entry => entry.reason is :too_far(_))
       and found.choice != :clear
   })
+
+  expect_square("candidates that are often hidden", 200, flickering, shot => {
+    is_in_stack(location_of(shot))
+  })
+
+  expect_square("candidates that each just miss a view", 150, with_near_misses, shot => {
+    location_of(shot).used.size >= shot.cameras.size - 1
+  })
 }
 
 // Whether the answer is the marker, from the first three fifths of the pictures.
@@ -88,6 +96,16 @@ fn straying(count: Size) -> Take {
 fn stack() -> List<Vector> { [0.6, 0.9, 1.2, 1.5].map(z => vec3(0.0, 0.0, z)) }
 
 fn stacked(count: Size) -> Take { circling(count, _ => stack()) }
+
+// One picture's dots are just over the limit, so every marker looks as if it could beat the others.
+fn with_near_misses(count: Size) -> Take {
+  var shot = stacked(count)
+  for edit sighting in shot.sightings {
+    if sighting.camera == count / 3 { sighting.pixel.y += 3.0 }
+  }
+
+  shot
+}
 
 // Three in ten of the stack's dots are hidden, and the rest are noisy.
 fn flickering(count: Size) -> Take {
