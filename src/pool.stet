@@ -1,5 +1,5 @@
-// The views of a frame that a search may use. A frame has far too many to fit every pair, so this
-// picks out the few that could share a set with a given view.
+// The views that a search may use. A frame or a long video has far too many to try every pair, so
+// this picks out the few that could share a set with a given view.
 
 import ./cones { Cone, Stretch }
 import ./spot { View }
@@ -33,6 +33,16 @@ pub fn Pool.remove(edit self, views: [View]) {
 // Returns every dot that's in an agreeing set with `seed`, of at least `size` views, and perhaps
 // some that aren't. Sets that need one of the indexes in `barred` don't count.
 pub fn Pool.companions(self, seed: View, size: Int, barred: Set<Int>) -> List<Dot> {
+  // The first test is far quicker, and leaves little for the second.
+  with_partners(@crossings(seed, size, barred), size).map(each => each.dot)
+}
+
+// Like `companions`, but it passes more, since it doesn't compare the dots in pairs.
+pub fn Pool.along_ray(self, seed: View, size: Int) -> List<View> {
+  @crossings(seed, size, Set()).map(each => each.dot.view)
+}
+
+fn Pool.crossings(self, seed: View, size: Int, barred: Set<Int>) -> List<Crossing> {
   cone = Cone.of(seed, @limit)
   var crossings = List<Crossing>()
   for i, dot in @dots {
@@ -42,8 +52,7 @@ pub fn Pool.companions(self, seed: View, size: Int, barred: Set<Int>) -> List<Do
     if not barred.has(dot.view.index) { crossings.push(Crossing { dot, stretch }) }
   }
 
-  // The first test is far quicker, and leaves little for the second.
-  with_partners(at_one_depth(crossings, size), size).map(each => each.dot)
+  at_one_depth(crossings, size)
 }
 
 // Where a crossing starts or ends, along the seed's cone. `slot` stands for its camera.
