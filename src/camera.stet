@@ -150,7 +150,7 @@ internal data Projection {
 
 // Like `project_direction`, but says how the pixel moves as the direction does, and carries on past
 // the lens's reach.
-internal fn Camera.project_with_gradients(self, direction: Vector) -> Projection? {
+internal inline fn Camera.project_with_gradients(self, direction: Vector) -> Projection? {
   slope = try @slope_ahead(direction)
   depth = direction.dot(@forward)
   across = (@right - @forward * slope.x) / depth

@@ -22,7 +22,7 @@ pub fn View.is_far_enough(self, spot: Spot) -> Bool {
 }
 
 // Returns how many pixels the sighting is from where the spot appears, or infinity if it doesn't.
-pub fn View.error(self, spot: Spot) -> F64 {
+pub inline fn View.error(self, spot: Spot) -> F64 {
   pixel = @camera.project_direction(spot.seen_from(@camera.position)) else return F64.infinity()
   (pixel - @sighting.pixel).length()
 }
