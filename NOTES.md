@@ -1,8 +1,7 @@
 # Notes
 
 ## Open questions about the spec
-- What becomes of a twin's sightings? The ticket on spacing doesn't say. If they were just left over, they could still agree on a real marker, with each other or with other leftovers, and that would break rule 11. So a twin takes no sightings, and they stay free for later markers.
-  - The cost is that some of a twin's sightings can make a marker, if their own best fit is just beyond the spacing, or is only a direction. And a spacing that's too wide frees many dots, which can meet by chance.
+- Should a marker keep every view if cameras on all sides are each at exactly the least distance? Only the one point is then far enough, and rounding seldom lands on it. Rule 7 is kept, so such a marker can lose a view, or give only a direction.
 
 ## Rules that must always hold
 1. A point that I'm given is in front of every camera that supports it, and within my error limit in each.
@@ -24,6 +23,7 @@
 13. A frame that has no twins gets the same answer as with a spacing of 0.
 14. Cameras at one place give me the same answer, give or take rounding, however I gave their poses.
     - Rounding can settle a tie between sets that have the same error. With a least distance of 0, it can also settle what agrees with a ray that runs exactly through another camera's lens.
+15. An answer never says clear if its search was cut short.
 
 ## Other rules
 - The least angle is an option, 1 degree by default. Rays also count as parallel if the error limit alone could explain the angle between them.
@@ -54,7 +54,8 @@
 - A dot that fits two markers goes to the earlier one.
 - The least spacing, `min_spacing`, is in the world's units, and is 0 by default. One that's negative, infinite or not a number fails the call, for one marker too. Locating one marker otherwise takes no notice of it.
 - A twin is a set of views whose best fit is a position that's nearer than the spacing to an earlier marker's. That's measured in a straight line, and exactly that far apart is far enough, give or take rounding.
-- A twin isn't listed, takes no sightings and makes no twins. No position is averaged, or moved to make room.
+- A twin isn't listed, and makes no twins. No position is averaged, or moved to make room.
+- A twin takes no sightings. They stay free for later markers, so some of them can make one, if their own best fit is beyond the spacing or is only a direction, and they can meet other dots by chance.
 - A direction is never a twin, and makes none.
 - A marker is tied only if a different agreeing set, of as many views, shares a sighting with it, and needs no sighting of a marker with more views. That set may be a twin, or use a twin's sightings.
 - A leftover sighting has no ray, or is outdone, or else has no agreement. It's outdone at the first marker that it's within the error limit of, and that uses another sighting from its camera.

@@ -65,7 +65,7 @@ Conventions are OpenCV's. A camera's x is to the right, y is down and z is forwa
 | `min_distance` | 0.0 | The least distance that a marker can be from a camera that sees it, in a straight line and in the world's units |
 | `min_spacing` | 0.0 | The least distance between two positions in a frame, likewise. `locate` only checks that it's finite and at least 0 |
 
-**Set `min_distance` if your cameras can see each other,** as motion capture cameras see each other's lights. A sighting of a camera's light agrees with any sighting at all by that camera, at a place right on its lens, and asking for three views doesn't stop that. For motion capture, try half a meter: `Options { min_distance: 0.5 }` if your unit is the meter, or 500 if it's the millimeter. Keep it under the nearest that a real marker gets, since a camera that's nearer loses its view. A camera that isn't used puts no limit on the answer, so two others that both sight its light still locate that light.
+**Set `min_distance` if your cameras can see each other,** as motion capture cameras see each other's lights. A sighting of a camera's light agrees with any sighting at all by that camera, at a place right on its lens, and asking for three views doesn't stop that. For motion capture, try half a meter: `Options { min_distance: 0.5 }` if your unit is the meter, or 500 if it's the millimeter. Keep it under the nearest that a real marker gets, since a camera that's nearer loses its view. Exactly that distance is far enough. A camera that isn't used puts no limit on the answer, so two others that both sight its light still locate that light.
 
 The search is fast, and isn't exact. It can miss the largest set or the best fit, without a warning, where cameras are in line with the marker or a lens is about to fold. It can also miss a place that's far enough, if cameras on opposite sides leave only a sliver of room. At the default limit, that takes a marker within about 0.001% of `min_distance` from them, and a wider limit makes it likelier.
 
@@ -127,6 +127,7 @@ The largest set of views that agree is the first marker. Of sets that are as lar
 Choose a little under the nearest that two real markers' centers ever get, to allow for the error in their positions. For balls, that's never less than a ball's width: try `min_spacing: 0.02` for 20 mm balls if your unit is the meter, and a little less if they can touch. Go wider if you know that they stay farther apart.
 - **A spacing that's too wide loses real markers,** without a warning. Of two that are nearer, the one with fewer views or more error is taken for a twin. Its dots are then strays, which can meet others by chance and make false markers.
 - **One that's too narrow lets twins through.** Spare dots that agree just beyond the spacing, or only on a direction, are a marker like any other. That goes for a few of a twin's dots too, even if all of them together are too near. So it should be several times what a pixel covers at the markers.
+- **Even a well-chosen one can trade twins for false markers,** since a twin's dots stay free and can meet others by chance. Asking for more views helps. With 16 cameras, 40 markers, 30% of the dots doubled and three views, 20 frames had 7 false markers with no spacing, and 116 at 20 mm. Four views cut those to 6.
 
 With 8 cameras 5 m away, 40 markers, three views asked for and a tenth of the dots doubled, 100 frames had 59 markers too many. A spacing of 10 mm left 18 of those, and 20 mm left 3. Neither lost a real one.
 
@@ -137,7 +138,7 @@ Some things the dots can't settle:
 The search isn't exact. It fits views as `locate` does, and can fall short in the same places: where cameras are in line with a marker, a lens is about to fold, or `min_distance` leaves only a sliver of room. It may then lose a view, a tie or a marker, without a warning.
 
 ## Speed
-On one core, bench/main.stet measured 4 µs for a marker with 8 good views. With a fifth of the sightings mismatched, it was 55 µs for 8 views, 0.6 ms for 30, 6 ms for 100 and 0.5 s for 1,000. The time grows with the square of the sightings, and up to the cube if many are near the error limit. By 1,000 views the default trials often run out. With many candidates for each camera, they can run out at about 200 sightings, since making sure takes a trial for each pair.
+On one core, bench/main.stet measured 4 µs for a marker with 8 good views. With a fifth of the sightings mismatched, it was 55 µs for 8 views, 0.6 ms for 30, 6 ms for 100 and 0.5 s for 1,000. The time grows with the square of the sightings, and up to the cube if many are near the error limit. Mismatches that are all of another marker cost no more than random ones: a tracker that slips for two fifths of 2,500 pictures takes 2.5 s, and 1,000 pictures with four candidates each take 6 s. By 1,000 views the default trials often run out. With many candidates for each camera, they can run out at about 200 sightings, since making sure takes a trial for each pair.
 
 `min_distance` costs next to nothing until fits come too near. If it's about as large as the cameras' distance from the marker, or larger, a call can take 3 to 70 times as long as one with mismatches.
 
@@ -151,7 +152,7 @@ For whole frames, bench/frames.stet measured these times, on one core of a machi
 | Half as many strays as markers in each picture | 7.1 ms | 1.1 s |
 | A limit of 10 pixels | | 26 s |
 
-The time grows with the square of the sightings, and faster as the dots crowd to within a few limits of each other: 1,000 markers in that box took 10 s with 16 cameras. So keep `max_error` as tight as your noise allows.
+The time grows with the square of the sightings, and faster as the dots crowd to within a few limits of each other: 1,000 markers in that box took 10 s with 16 cameras. So keep `max_error` as tight as your noise allows. One marker in a video of 5,000 pictures takes 2 s. Markers that pass in front of each other do crowd, though: 40 in that box, in 1,000 pictures, took two minutes and ran out of trials. Pictures from one tripod cost about the same as ones that are a little apart.
 
 `min_spacing` costs little while twins are few, or have few views. In these frames, real markers are at least 50 mm apart, and a spare dot is about a pixel from its own.
 
@@ -195,9 +196,10 @@ The proofs leave out three things, which are only tested:
 ## What's only tested
 - That a camera's pixels and rays are those of OpenCV's model, however it was made. They're compared with a separate writing of that model and with a sum done by hand, but not with OpenCV itself.
 - That a marker is found, that its set of views is the largest, that it has the least error, and that ties are reported. For both positions and directions, `locate` is compared with a model that tries every set of sightings by its own projection and solver. That's for five cameras with mild lenses, seven sightings, and limits from 0.02 to 10 pixels. Larger and more awkward rigs are tested with known markers: near where a lens folds, in line, at distances that differ by up to 30,000 times, and far from the world's origin. The search isn't perfect there. Of 6 million such rigs, 8 lost a good view, and 13 got a position with more error than the true marker has. So a long `stet test --for` can find one.
-- That views which only agree too near neither win nor make a tie, and that views which also agree far enough away are kept, at their best fit there. That's compared with the same model, and tested with known markers that are right at the least distance, and with a ring of cameras that see each other's lights.
+- That views which only agree too near neither win nor make a tie, and that views which also agree far enough away are kept, at their best fit there. That's compared with the same model, and tested with known markers that are right at the least distance, with exact pixels too, and with a ring of cameras that see each other's lights.
 - That rays which can give a depth do give a position, that a search which runs out of trials says so, and that the order of the sightings doesn't change the estimate.
 - That cameras at one place give the same marker, frame and search line by their world-to-camera poses as by their positions, and that a direction suits every picture from its own tripod that it uses. That a clean frame from one tripod or two doesn't run out of trials.
+- That the time for a long video grows no faster than the square of its sightings. test/long_takes.stet times several kinds, each at two lengths.
 - That a blur covers every ray within the error limit, so that noise doesn't give a depth to a marker that's infinitely far away. That's for limits up to 200 pixels, in lenses that may fold inside their pictures, with one focal length up to four times the other.
 - That a marker on a ray is within 0.05 pixels of the search line, out to the picture's edges and corners, and that the line only goes where the ray does.
 - That a frame's markers are the ones that the rules give, in their order, at their best fits and with their ties. That's compared with the same model, for five cameras and three markers whose dots mix, and with locating one marker at a time. On a stage with 8 cameras and 40 markers, 100 frames gave 3,959 of the 3,966 markers that three cameras saw, to within 2 cm, and nothing false.

@@ -1,4 +1,5 @@
 # Reviews
+Bugs 1 to 5 have since been mended, and tests/tripods.tests, tests/least_distance.tests and test/long_takes.stet have their cases.
 
 ## 2027-01-09, at 633c3f7
 Two bugs, both with cameras that share a position, as photographs from one tripod do. Lenses are `Lens.pinhole(1920, 1080, 1000.0)`, and options that aren't named have their defaults.
