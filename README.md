@@ -173,7 +173,7 @@ These hold for every call that returns. The rules on error, distance, depth, cam
 For every position or direction, from `locate` or `locate_frame`:
 - It has at least `min_views` sightings, each from a different camera.
 - A position is in front of every camera that supports it, and at least `min_distance` from it. In each, the error that's reported is the distance from the sighting to `camera.project(position)`, and is within the limit.
-- A direction's ray starts at the lowest-numbered camera that's used. Some one place on it, perhaps infinitely far away, keeps that same rule. You aren't told where that place is, and with a `min_distance` of 0 it may be right at a lens. So the rest of the ray may be far from the other cameras' sightings. That place is measured from a point, in practice the nearest camera, and cameras that are at one place with that point are taken to be right on it.
+- A direction's ray starts at the lowest-numbered camera that's used. Some one place on it, perhaps infinitely far away, keeps that same rule. You aren't told where that place is, and with a `min_distance` of 0 it may be right at a lens. So the rest of the ray may be far from the other cameras' sightings. Cameras at one place may be taken to see it from the very same point.
 - A position has two sightings whose rays give it a depth. Call the angle that the error limit allows a ray its blur. The two rays don't start at one place, they're at least `min_angle_degrees` from parallel, they cross at more than their two blurs together, and each misses the other's camera by more than its blur.
 
 For `locate`:

@@ -9,7 +9,7 @@ pub type Vector = Vec3<F64>
 
 // Positions are one place if they differ by no more than this fraction of their size. Working a
 // position out from a world-to-camera pose can move it by an eighth of that.
-pub const place_rounding = 2e-14
+const place_rounding = 2e-14
 
 // Returns the way from one camera's position to another's, which is 0 if they're one place. Use it
 // for every such difference, since any two rays could meet across a gap that's only rounding.
