@@ -1,29 +1,19 @@
 # Notes
 
-## Open questions about the spec
-- Should a marker keep every view if cameras on all sides are each at exactly the least distance? Only the one point is then far enough, and rounding seldom lands on it. Rule 7 is kept, so such a marker can lose a view, or give only a direction.
-
 ## Rules that must always hold
-1. A point that I'm given is in front of every camera that supports it, and within my error limit in each.
-2. Each of my sightings is listed once, as used or as rejected.
+1. Every answer that I'm given, alone or in a frame, has as many different cameras behind it as I asked for. It's in front of each of them, within my error limit in each, and no nearer to any than my least distance. For a direction, that goes for the place that it points at.
+   - This rule wins over keeping a view or a depth, as when cameras on all sides are each at exactly the least distance.
+2. Each of my sightings is listed exactly once: as used by one marker, or as rejected or left over.
 3. Rays that are too close to parallel give me only a direction, and never a depth.
-4. A point has as many different cameras behind it as I asked for. No camera counts twice.
-5. Mismatched sightings don't move my point: the largest agreeing set of views is kept, and the point fits them as well as the limit and my least distance allow.
-   - The search doesn't have to be exact, and stays fast. It follows the error downhill, and can stop at a false minimum. So this rule can fail without a warning where cameras are in line with the marker, or a lens is about to fold. For cameras in line, about 1 direction in 1,000 fits worse than the true marker does. Losing a view, or a worse position, is far rarer.
-6. If a marker is on a ray and in another camera's picture, it's on the line that I'm told to search.
-7. No camera supports an answer that's nearer to it than my least distance. For a direction, that goes for the place that it points at.
-8. Views that agree only at a place that's too near never push out views that agree at a proper one.
-   - Finding the views that do agree is the same search as in rule 5, and can fall short in the same places. It can also miss a place that's only just far enough, as below.
-9. In a frame, no sighting supports two markers. Each is listed exactly once, under one marker or as left over.
-10. Every marker in a frame keeps the rules on cameras, error, distance and depth that a single marker does, which are 1, 3, 4 and 7.
-11. Unless the frame says that it ran out of trials, no marker is left among my leftover sightings.
-    - Whether views agree is decided by the same fit as in rule 5, and can fall short in the same places.
-    - A twin isn't a marker, so leftovers may still agree on one.
-12. No two positions in a frame are nearer to each other than my least spacing.
-13. A frame that has no twins gets the same answer as with a spacing of 0.
-14. Cameras at one place give me the same answer, give or take rounding, however I gave their poses.
-    - Rounding can settle a tie between sets that have the same error. With a least distance of 0, it can also settle what agrees with a ray that runs exactly through another camera's lens.
-15. An answer never says clear if its search was cut short.
+4. Neither mismatches nor views that agree only at a place that's too near move my answer. The largest agreeing set of views is kept, and the answer fits them as well as rule 1 allows.
+5. Unless a frame says that it ran out of trials, my leftover sightings agree on nothing but twins.
+6. No two positions in a frame are nearer to each other than my least spacing, and the spacing removes nothing but twins.
+7. An answer never says clear if its search was cut short.
+8. If a marker is on a ray and in another camera's picture, it's on the line that I'm told to search.
+9. Cameras at one place give me the same answer, give or take rounding, however I gave their poses.
+   - Rounding can settle a tie between sets that have the same error. With a least distance of 0, it can also settle what agrees with a ray that runs exactly through another camera's lens.
+
+The search stays fast, and doesn't have to be exact. It follows the error downhill, and can stop at a false minimum. So rules 4 and 5 can fall short without a warning, in the places that README.md lists under its known limits.
 
 ## Other rules
 - The least angle is an option, 1 degree by default. Rays also count as parallel if the error limit alone could explain the angle between them.
