@@ -2,16 +2,10 @@ import random
 import vectors { vec2, vec3 }
 import extra/space { Quat }
 import ./src/scenes {
-  aimed, any_offset, any_point, any_ring, barrel, origin, pinhole, pixel_of, sightings_of,
+  aimed, any_offset, any_point, any_ring, barrel, origin, pinhole, pixel_of, sightings_of, stereo,
   strong_barrel,
 }
-
-fn position_of(found: Location) -> Vector {
-  :position(point) = found.estimate else panic("there's no position")
-  point
-}
-
-fn used_of(found: Location) -> List<Int> { found.used.map(entry => entry.sighting) }
+import ./tests/answers { position_of, used_of }
 
 fn seen_by(cameras: [Camera], point: Vector) -> List<Sighting> {
   List.filled_by(cameras.size, i => Sighting { camera: i, pixel: pixel_of(cameras[i], point) })
@@ -90,11 +84,6 @@ test "a bad option or camera index fails the call" {
   expect locate([], [], Options { max_trials: -1 }) fails :bad_max_trials
   stray = Sighting { camera: each(-1, 4), pixel: vec2(0.0, 0.0) }
   expect locate(room(), seen_by(room(), origin) + [stray]) fails :no_such_camera(4)
-}
-
-// Two cameras that are 1 apart and look along y.
-fn stereo() -> List<Camera> {
-  [0.0, 1.0].map(x => aimed(vec3(x, 0.0, 0.0), vec3(x, 1.0, 0.0)))
 }
 
 test "a marker has a depth only while its rays are a degree apart" {

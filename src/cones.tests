@@ -2,12 +2,12 @@ import random
 import vectors { vec2, vec3 }
 import ./consensus { fit_afresh }
 import ./rigs { Style, any_rig }
-import ./scenes { aimed, any_offset, any_point, origin, pixel_of, views_of }
+import ./scenes { aimed, any_offset, any_point, origin, pixel_of, stereo, views_of }
 import ./spot { Sighting }
 
-// The cameras are 1 apart and look along y. Pixels are counted from the middle of the picture.
+// Pixels are counted from the middle of the picture.
 fn stereo_crossing(left: (F64, F64), right: (F64, F64)) -> Stretch? {
-  cameras = [0.0, 1.0].map(x => aimed(vec3(x, 0.0, 0.0), vec3(x, 1.0, 0.0)))
+  cameras = stereo()
   sightings = [
     Sighting { camera: 0, pixel: vec2(960.0 + left.0, 540.0 + left.1) },
     Sighting { camera: 1, pixel: vec2(960.0 + right.0, 540.0 + right.1) },

@@ -2,6 +2,7 @@ import random
 import vectors { vec2, vec3 }
 import ./scenes { aimed, any_offset, any_point, any_ring, origin, sightings_of, views_of }
 import ./spot { Sighting }
+import ./subsets { every_agreeing_set }
 
 fn indexes(found: Fit?) -> List<Int> {
   (found else panic("some views agree")).views.map(view => view.index)
@@ -63,19 +64,6 @@ test "nothing agrees without two cameras whose rays meet" {
   astray = Sighting { ..b, pixel: b.pixel + vec2(0.0, 200.0) }
   sightings: List<Sighting> = each([], [a], [a, a], [a, astray])
   expect from_pairs(views_of(cameras, sightings), 2.0) is none
-}
-
-// Returns every subset that agrees and has two or more cameras, none of them twice.
-fn every_agreeing_set(views: [View]) -> List<Fit> {
-  var found = List<Fit>()
-  for mask in 0..(2).pow(views.size) {
-    subset = views.filter(view => ((mask >> view.index) & 1) == 1)
-    cameras = Set.of(subset.map(view => view.sighting.camera))
-    if subset.size < 2 or cameras.size < subset.size { continue }
-    if fit(subset, first_guess(subset), 2.0) is some(agreed) { found.push(agreed) }
-  }
-
-  found
 }
 
 test "the search picks what trying every subset does" (seed: u32) {

@@ -1,7 +1,9 @@
 import random
 import vectors { vec2 }
 import ./camera { Camera }
-import ./scenes { aimed, any_offset, any_point, any_ring, origin, pixel_of, sightings_of, views_of }
+import ./scenes {
+  aimed, any_offset, any_point, any_ring, origin, pixel_of, sightings_of, stereo, views_of,
+}
 import ./spot { Sighting, first_guess }
 
 type Count = Int where 2 <= it <= 8
@@ -36,7 +38,7 @@ test "neither the true point nor any nearby has less error" (seed: u32, count: C
 }
 
 test "rays that spread apart meet infinitely far away, and not behind the cameras" {
-  cameras = [0.0, 1.0].map(x => aimed(vec3(x, 0.0, 0.0), vec3(x, 1.0, 0.0)))
+  cameras = stereo()
   views = views_of(cameras, [
     Sighting { camera: 0, pixel: vec2(959.0, 540.0) },
     Sighting { camera: 1, pixel: vec2(961.0, 540.0) },

@@ -1,6 +1,7 @@
 import random { Rng }
 import ./camera { Camera }
 import ./scenes { any_point, any_ring, origin, sightings_of, views_of }
+import ./subsets { every_agreeing_set }
 
 // With this much noise, many sets only just agree or disagree. Three cameras have two sightings.
 fn any_views(edit rng: Rng, cameras: [Camera]) -> List<View> {
@@ -9,19 +10,6 @@ fn any_views(edit rng: Rng, cameras: [Camera]) -> List<View> {
     + sightings_of(edit rng, cameras[..3], point, noise)
 
   views_of(cameras, sightings.sorted_by(sighting => sighting.camera))
-}
-
-// Returns every subset that agrees and has two or more cameras, none of them twice.
-fn every_agreeing_set(views: [View]) -> List<Fit> {
-  var found = List<Fit>()
-  for mask in 0..(2).pow(views.size) {
-    subset = views.filter(view => ((mask >> view.index) & 1) == 1)
-    cameras = Set.of(subset.map(view => view.sighting.camera))
-    if subset.size < 2 or cameras.size < subset.size { continue }
-    if fit_afresh(subset, 2.0) is some(agreed) { found.push(agreed) }
-  }
-
-  found
 }
 
 fn sharing_with(own: Fit, sets: [Fit]) -> List<Fit> {

@@ -37,6 +37,11 @@ pub fn aimed(position: Vector, target: Vector, lens: Lens = pinhole) -> Camera {
   Camera.looking_at(position, target, vec3(0.0, 0.0, 1.0), lens) catch e { panic("{e}") }
 }
 
+// Two cameras that are 1 apart and look along y.
+pub fn stereo(lens: Lens = pinhole) -> List<Camera> {
+  [0.0, 1.0].map(x => aimed(vec3(x, 0.0, 0.0), vec3(x, 1.0, 0.0), lens))
+}
+
 // Returns a point in the cube that reaches `size` from the origin along each axis.
 pub fn any_point(edit rng: Rng, size: F64) -> Vector {
   (vec3(rng.float(), rng.float(), rng.float()) * 2.0 - 1.0) * size
@@ -56,6 +61,8 @@ pub fn any_offset(edit rng: Rng, length: F64) -> Pixel {
   angle = rng.float() * tau
   vec2(angle.cos(), angle.sin()) * length
 }
+
+pub fn seen(camera: Int, x: F64, y: F64) -> Sighting { Sighting { camera, pixel: vec2(x, y) } }
 
 pub fn pixel_of(camera: Camera, point: Vector) -> Pixel {
   camera.project(point) else panic("the point is in view")

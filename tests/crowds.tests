@@ -5,6 +5,7 @@ import random { Rng }
 import sightlines { Camera, Frame, Lens, Marker, Options, Sighting, Vector, locate, locate_frame }
 import vectors { vec2, vec3 }
 import /src/scenes { aimed, pixel_of }
+import ./answers { used_of }
 
 const capture = Options { min_views: 3, min_distance: 0.5 }
 
@@ -161,7 +162,7 @@ test "a frame has the markers that locating one at a time gives" (seed: u32) {
   frame = locate_frame(cameras, sightings, options)
   for marker in frame.markers {
     used = marker.used.map(entry => entry.sighting)
-    expect locate(cameras, sightings, options).used.map(entry => entry.sighting) == used
+    expect used_of(locate(cameras, sightings, options)) == used
     for i in used { sightings[i].pixel.x = F64.nan() }
   }
 

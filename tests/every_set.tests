@@ -6,6 +6,7 @@ import vectors { vec3 }
 import /src/reference { Calibration, any_mild_lens, picture_of, rotate }
 import /src/scenes { any_offset, any_point }
 import /src/slow_search { AgreeingSet, ModelMarker, agreeing_sets, largest_sets, markers_among }
+import ./answers { squared_error_of, used_of }
 
 // Returns five cameras that are about `gap` radians apart on an arc, and see the origin.
 fn any_arc(edit rng: Rng, gap: F64) -> List<Calibration> {
@@ -55,12 +56,11 @@ fn expect_best_set(found: Location, rig: [Calibration], sightings: [Sighting], o
   sure = largest_sets(rig, sightings, max_error * (1.0 - 2e-5), min_distance, min_views)
   if sure.map(set => set.members) != possible.map(set => set.members) { return }
 
-  used = found.used.map(entry => entry.sighting)
+  used = used_of(found)
   kept = possible.first_where(set => set.members == used) else panic("{used} isn't in {possible}")
   expect found.choice == if possible.size == 1 { :clear } else { :tied }
 
-  var total = 0.0
-  for entry in found.used { total += entry.error.powi(2) }
+  total = squared_error_of(found.used)
   slack = 1e-4 * max_error.powi(2)
   expect total >= kept.squared_error - slack
   expect sure.all(set => total <= set.squared_error + slack)
@@ -175,8 +175,7 @@ fn expect_best_markers(frame: Frame, rig: [Calibration], sightings: [Sighting], 
 
   slack = 1e-4 * max_error.powi(2)
   for i, marker in frame.markers {
-    var total = 0.0
-    for entry in marker.used { total += entry.error.powi(2) }
+    total = squared_error_of(marker.used)
     expect possible[i].set.squared_error - slack <= total <= sure[i].set.squared_error + slack
   }
 }

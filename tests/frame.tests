@@ -5,22 +5,9 @@ import sightlines {
   locate_frame,
 }
 import vectors { vec2, vec3 }
-import /src/scenes { aimed }
-
-// The cameras' numbers. A and B are side by side, C faces A, and D looks across them.
-const a = 0
-const b = 1
-const c = 2
-const d = 3
-
-fn studio() -> List<Camera> {
-  lens = Lens { width: 1920, height: 1080, fx: 1000.0, fy: 1000.0, cx: 960.0, cy: 540.0 }
-  [(5.0, 0.0, 0.0), (5.0, 3.0, 3.0), (-5.0, 0.0, 0.0), (0.0, -5.0, 0.0)].map(((x, y, aim)) => {
-    aimed(vec3(x, y, 2.0), vec3(0.0, aim, 2.0), lens)
-  })
-}
-
-fn seen(camera: Int, x: F64, y: F64) -> Sighting { Sighting { camera, pixel: vec2(x, y) } }
+import /src/scenes { seen }
+import ./answers { sets }
+import ./studio { a, b, c, d, studio }
 
 const middle: Vector = vec3(0.0, 0.0, 1.0)
 
@@ -33,10 +20,6 @@ fn finished(sightings: [Sighting], options: Options = Options {}) -> Frame {
   frame = locate_frame(studio(), sightings, options) catch e { panic("{e}") }
   expect not frame.is_unfinished
   frame
-}
-
-fn sets(frame: Frame) -> List<List<Int>> {
-  frame.markers.map(marker => marker.used.map(entry => entry.sighting))
 }
 
 fn choices(frame: Frame) -> List<sightlines.Choice> { frame.markers.map(marker => marker.choice) }

@@ -4,6 +4,7 @@ import random
 import sightlines { Options, locate, locate_frame }
 import vectors { vec3 }
 import /src/rigs { Style, any_rig }
+import ./answers { squared_error_of }
 
 // The least distance is `share` of the marker's distance from its nearest camera.
 fn expect_every_view(seed: u32, style: Style, share: F64 = 0.0) {
@@ -15,9 +16,7 @@ fn expect_every_view(seed: u32, style: Style, share: F64 = 0.0) {
     expect found.used.size == rig.cameras.size
     if found.estimate is :position(point) {
       expect rig.nearest_distance(point) >= min_distance
-      var total = 0.0
-      for entry in found.used { total += entry.error.powi(2) }
-      expect total <= rig.true_error
+      expect squared_error_of(found.used) <= rig.true_error
     }
   }
 }

@@ -6,21 +6,9 @@ import sightlines {
   Camera, Lens, Location, Options, Rejected, Sighting, Vector, locate, locate_frame,
 }
 import vectors { vec2, vec3 }
-import /src/scenes { aimed, any_offset, any_point, origin, pixel_of, sightings_of }
-
-// The cameras' numbers. A and B are side by side, and C faces A.
-const a = 0
-const b = 1
-const c = 2
-
-fn studio() -> List<Camera> {
-  lens = Lens { width: 1920, height: 1080, fx: 1000.0, fy: 1000.0, cx: 960.0, cy: 540.0 }
-  [(5.0, 0.0), (5.0, 3.0), (-5.0, 0.0)].map(((x, y)) => {
-    aimed(vec3(x, y, 2.0), vec3(0.0, y, 2.0), lens)
-  })
-}
-
-fn seen(camera: Int, x: F64, y: F64) -> Sighting { Sighting { camera, pixel: vec2(x, y) } }
+import /src/scenes { aimed, any_offset, any_point, origin, pixel_of, seen, sightings_of }
+import ./answers { position_of, used_of }
+import ./studio { a, b, c, studio }
 
 // A and B are on C's light, and C is on something else.
 fn on_light() -> List<Sighting> {
@@ -33,13 +21,6 @@ const marker: Vector = vec3(-3.0, 1.5, 2.0)
 fn on_marker() -> List<Sighting> {
   [seen(a, 1147.5, 540.0), seen(b, 772.5, 540.0), seen(c, 210.0, 540.0)]
 }
-
-fn position_of(found: Location) -> Vector {
-  :position(point) = found.estimate else panic("there's no position")
-  point
-}
-
-fn used_of(found: Location) -> List<Int> { found.used.map(entry => entry.sighting) }
 
 fn is_along_axis_of_a(found: Location) -> Bool {
   found.estimate is :direction(ray)

@@ -8,7 +8,8 @@ import sightlines {
 }
 import vectors { vec2, vec3 }
 import extra/space { Quat }
-import /src/scenes { aimed, any_offset, any_point, origin, pixel_of }
+import /src/scenes { aimed, any_offset, any_point, origin, pixel_of, seen }
+import ./answers { used_of }
 
 const lens = Lens.pinhole(1920, 1080, 1000.0)
 const tripod: Vector = vec3(1.0, 2.0, 3.0)
@@ -22,10 +23,10 @@ fn panned() -> List<Camera> {
   [0.0, 0.1, 0.2].map(pan => by_extrinsics(tripod, Quat.from_rotation_vector(vec3(0.0, pan, 0.0))))
 }
 
-fn seen(camera: Int, x: F64) -> Sighting { Sighting { camera, pixel: vec2(x, 539.5) } }
-
 // The first is the mismatch.
-fn with_mismatch() -> List<Sighting> { [seen(0, 600.0), seen(1, 1300.0), seen(2, 1415.8)] }
+fn with_mismatch() -> List<Sighting> {
+  [seen(0, 600.0, 539.5), seen(1, 1300.0, 539.5), seen(2, 1415.8, 539.5)]
+}
 
 fn is_toward_marker(ray: Ray) -> Bool {
   (ray.origin - tripod).length() < 1e-12
@@ -35,7 +36,7 @@ fn is_toward_marker(ray: Ray) -> Bool {
 test "a mismatch from a tripod is rejected" {
   found = locate(panned(), with_mismatch())
   expect found.estimate is :direction(ray) and is_toward_marker(ray)
-  expect found.used.map(entry => entry.sighting) == [1, 2]
+  expect used_of(found) == [1, 2]
   expect found.choice == :clear
   expect found.rejected[0].reason is :too_far(error) and (error - 591.7).abs() < 0.1
 }
@@ -63,7 +64,8 @@ test "cameras that are really apart give a depth, however little that is" {
   (left, gap, tolerance) = each((vec3(5e6, 5e5, 0.0), 0.001, 1e-5), (origin, 1e-9, 1e-12))
   ahead = vec3(0.0, 1.0, 0.0)
   cameras = [left, left + vec3(gap, 0.0, 0.0)].map(place => aimed(place, place + ahead, lens))
-  expect locate(cameras, [seen(0, 959.5), seen(1, 859.5)]).estimate is :position(point)
+  expect locate(cameras, [seen(0, 959.5, 539.5), seen(1, 859.5, 539.5)]).estimate
+      is :position(point)
     and (point - (left + ahead * (10.0 * gap))).length() < tolerance
 }
 
