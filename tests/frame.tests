@@ -226,6 +226,19 @@ test "directions are never twins" {
   expect frame.leftovers.is_empty()
 }
 
+test "spare dots that agree only on a direction are a marker, and not a twin" {
+  own = [seen(a, 960.0, 540.0), seen(b, 360.0, 540.0), seen(c, 960.0, 540.0), seen(d, 960.0, 540.0)]
+  frame = spaced(own + [seen(a, 961.0, 540.0), seen(c, 959.0, 540.0)], 0.1)
+  expect sets(frame) == [[0, 1, 2, 3], [4, 5]]
+  expect frame.markers[0].estimate is :position(point)
+    and (point - vec3(0.0, 0.0, 2.0)).length() < 1e-4
+  expect frame.markers[1].estimate is :direction(ray)
+    and ray.origin == vec3(5.0, 0.0, 2.0)
+    and (ray.direction - vec3(-1.0, 0.001, 0.0)).length() < 1e-4
+  expect choices(frame) == [:tied, :clear]
+  expect frame.leftovers.is_empty()
+}
+
 // The ray of sighting 4 in `stacked` goes on to here, and these are C's and D's views of it.
 const behind: Vector = vec3(-1.25, 0.0, 1.0)
 
