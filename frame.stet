@@ -91,101 +91,6 @@ pub fn locate_frame(
   Frame { markers: placed.map(each => each.marker), leftovers, is_unfinished }
 }
 
-spec fn uses(marker: Marker, index: Int) -> Bool {
-  any entry in marker.used { entry.sighting == index }
-}
-
-spec fn share_no_sighting(markers: [Marker]) -> Bool {
-  every i, marker in markers {
-    every earlier in markers[..i] {
-      every entry in marker.used { not uses(earlier, entry.sighting) }
-    }
-  }
-}
-
-// No two positions are nearer to each other than `spacing`.
-spec fn keep_apart(markers: [Marker], spacing: F64) -> Bool {
-  every i, marker in markers {
-    every earlier in markers[..i] {
-      if marker.estimate is :position(point) and earlier.estimate is :position(other) {
-        (point - other).length() >= spacing
-      }
-    }
-  }
-}
-
-// The leftovers are just the sightings that no marker uses, once each and in order.
-spec fn lists_the_rest(leftovers: [Leftover], markers: [Marker], count: Int) -> Bool {
-  (every i in 1..leftovers.size { leftovers[i - 1].sighting < leftovers[i].sighting })
-    and (every entry in leftovers { 0 <= entry.sighting < count })
-    and every i in 0..count {
-      (any entry in leftovers { entry.sighting == i })
-        != (any marker in markers { uses(marker, i) })
-    }
-}
-
-// There are at least `min_views` sightings, each from a different camera, in the caller's order.
-spec fn has_enough_cameras(used: [Used], sightings: [Sighting], options: Options) -> Bool {
-  used.size >= options.min_views and has_distinct_cameras(used, sightings) and is_in_order(used, [])
-}
-
-// The marker's estimate is the target, or points at it, and keeps the rules on error, distance and
-// depth that `locate` claims of its own.
-spec fn stands_at(
-  cameras: [Camera],
-  sightings: [Sighting],
-  marker: Marker,
-  target: Target,
-  options: Options,
-) -> Bool {
-  match marker.estimate {
-    :position(point) => identical(target, Target.point(point))
-      and has_pair_with_depth(cameras, sightings, marker.used, options)
-      and every entry in marker.used {
-        sightings.get(entry.sighting) is some(sighting)
-          and supports(cameras, sighting, point, entry.error)
-          and entry.error <= options.max_error
-          and cameras.get(sighting.camera) is some(camera)
-          and (point - camera.position).length() >= options.min_distance
-      }
-    :direction(ray) => target is :spot(place)
-      and starts_at_lowest_camera(cameras, sightings, marker.used, ray)
-      and leads_to(cameras, sightings, marker.used, ray, place, options)
-  }
-}
-
-// The sighting has a ray, and is within the limit of the marker, which uses one from its camera.
-spec fn outdoes(
-  cameras: [Camera],
-  sightings: [Sighting],
-  marker: Marker,
-  target: Target,
-  index: Int,
-  options: Options,
-) -> Bool {
-  sighting = sightings.get(index) else return false
-  camera = cameras.get(sighting.camera) else return false
-  appears = match target {
-    :point(point) => camera.project(point)
-    :spot(place) => camera.project_direction(toward(place, camera.position))
-  }
-
-  camera.ray(sighting.pixel) is not none
-    and appears is some(pixel)
-    and (pixel - sighting.pixel).length() <= options.max_error
-    and any entry in marker.used { sightings.get(entry.sighting)?.camera == sighting.camera }
-}
-
-// A reason names the marker at `index` only if that outdoes the sighting. If it does, the reason
-// names it or an earlier one.
-spec fn fits_marker(reason: LeftoverReason, index: Int, is_outdone: Bool) -> Bool {
-  if is_outdone {
-    reason is :outdone(first) and first <= index
-  } else {
-    not (reason is :outdone(first) and first == index)
-  }
-}
-
 // Where a marker's sightings are measured from. A direction alone doesn't say where it appears.
 type Target = point(Vector) | spot(Spot)
 
