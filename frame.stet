@@ -55,7 +55,9 @@ pub fn locate_frame(
 
   claim if succeeds {
     every marker in result.markers {
-      any target: Target { stands_at(cameras, sightings, marker, target, options) }
+      any target: Target {
+        stands_at(cameras, sightings, marker.estimate, marker.used, target, options)
+      }
     }
   }
 
@@ -69,13 +71,14 @@ pub fn locate_frame(
   claim if succeeds {
     every index, marker in result.markers {
       any target: Target {
-        stands_at(cameras, sightings, marker, target, options) and every entry in result.leftovers {
-          fits_marker(
-            entry.reason,
-            index,
-            outdoes(cameras, sightings, marker, target, entry.sighting, options),
-          )
-        }
+        stands_at(cameras, sightings, marker.estimate, marker.used, target, options)
+          and every entry in result.leftovers {
+            fits_marker(
+              entry.reason,
+              index,
+              outdoes(cameras, sightings, marker, target, entry.sighting, options),
+            )
+          }
       }
     }
   }
@@ -91,14 +94,12 @@ pub fn locate_frame(
   Frame { markers: placed.map(each => each.marker), leftovers, is_unfinished }
 }
 
-// Where a marker's sightings are measured from. A direction alone doesn't say where it appears.
-type Target = point(Vector) | spot(Spot)
-
 data Placed { marker: Marker, target: Target }
 
 spec fn Input.keeps_rules(self, placed: Placed) -> Bool {
-  has_enough_cameras(placed.marker.used, @sightings, @options)
-    and stands_at(@cameras, @sightings, placed.marker, placed.target, @options)
+  Placed { marker, target } = placed
+  has_enough_cameras(marker.used, @sightings, @options)
+    and stands_at(@cameras, @sightings, marker.estimate, marker.used, target, @options)
 }
 
 spec fn are_used_by(indexes: Set<Int>, placed: [Placed]) -> Bool {
@@ -134,54 +135,14 @@ fn Input.are_too_near(self, a: Marker, b: Marker) -> Bool {
     and not (point - other).length() >= @options.min_spacing
 }
 
-// Makes a marker of a group, none of whose sightings may be taken. As for a single marker, it
-// measures each of them against the answer that the caller gets.
+// Makes a marker of a group, none of whose sightings may be taken.
 fn Input.place(self, group: Group, taken: Set<Int>) -> Placed {
   claim @keeps_rules(result)
   claim every entry in result.marker.used { not taken.has(entry.sighting) }
 
-  Group { fit, choice } = group
-  own = consensus.members(fit).difference(taken)
-  needed = max(fit.views.size, @options.min_views)
-  if fit.position(@options.max_error, @min_sine()) is some(point) {
-    used = @measure(own, :point(point))
-    if used.size >= needed and @has_depth(used) {
-      marker = Marker { estimate: :position(point), used, choice }
-      return Placed { marker, target: :point(point) }
-    }
-  }
-
-  used = @measure(own, :spot(fit.spot))
-  if used.size < needed or not fit.spot.nearness >= 0.0 { panic("a group agrees at its own spot") }
-  ray = @ray_to(fit.spot, used) else panic("a spot that a camera sees has a direction")
-  Placed { marker: Marker { estimate: :direction(ray), used, choice }, target: :spot(fit.spot) }
-}
-
-// Returns those of a marker's own sightings that support its target.
-fn Input.measure(self, own: Set<Int>, target: Target) -> List<Used> {
-  claim has_distinct_cameras(result, @sightings) and is_in_order(result, [])
-  claim every entry in result {
-    0 <= entry.sighting < @sightings.size
-      and own.has(entry.sighting)
-      and @expect_target(entry.sighting, target) is :at(pixel)
-      and entry.error == (pixel - @sightings[entry.sighting].pixel).length()
-      and entry.error <= @options.max_error
-  }
-
-  expected = List.filled_by(@sightings.size, i => {
-    if own.has(i) { @expect_target(i, target) } else { Expected.nowhere(:no_agreement) }
-  })
-
-  judge(@sightings, expected, @options.max_error).used
-}
-
-fn Input.expect_target(self, index: Int, target: Target) -> Expected {
-  proved require 0 <= index < @sightings.size
-
-  match target {
-    :point(point) => @expect_point(index, point)
-    :spot(spot) => @expect_spot(index, spot)
-  }
+  Answer { estimate, target, used, .. } =
+    @answer(@frame_draft(group.fit, taken)) else panic("a group agrees at its own spot")
+  Placed { marker: Marker { estimate, used, choice: group.choice }, target }
 }
 
 fn Input.leftovers(self, placed: [Placed], taken: Set<Int>) -> List<Leftover> {
@@ -234,7 +195,7 @@ fn Input.is_outdone(self, index: Int, placed: Placed) -> Bool {
   claim result == outdoes(@cameras, @sightings, placed.marker, placed.target, index, @options)
 
   Sighting { camera, pixel } = @sightings[index]
-  @expect_target(index, placed.target) is :at(expected)
+  @expected(index, placed.target) is :at(expected)
     and (expected - pixel).length() <= @options.max_error
     and placed.marker.used.any(entry => @sightings.get(entry.sighting)?.camera == camera)
 }

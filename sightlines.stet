@@ -10,6 +10,7 @@ import ./src/camera
 import ./src/consensus
 import ./src/depth { Beam, fix_depth, keeps_depth_rules }
 import ./src/epipolar
+import ./src/fit { Fit }
 import ./src/grouping { Group, Grouping }
 import ./src/lens
 import ./src/spacing { Spacing }
@@ -95,49 +96,19 @@ pub fn locate(cameras: [Camera], sightings: [Sighting], options: Options = Optio
   }
 
   claim if succeeds { is_in_order(result.used, result.rejected) }
-  claim if succeeds { has_distinct_cameras(result.used, sightings) }
-  claim if succeeds {
-    if result.estimate is :unknown {
-      result.used.is_empty()
-    } else {
-      result.used.size >= options.min_views
+  claim if succeeds and result.estimate is not :unknown {
+    has_enough_cameras(result.used, sightings, options)
+  }
+
+  claim if succeeds and placement_of(result.estimate) is some(estimate) {
+    any target: Target {
+      stands_at(cameras, sightings, estimate, result.used, target, options)
+        and has_true_reasons(cameras, sightings, result.used, result.rejected, target, options)
     }
-  }
-
-  claim if succeeds and result.estimate is :position(point) {
-    every entry in result.used {
-      supports(cameras, sightings[entry.sighting], point, entry.error)
-        and entry.error <= options.max_error
-    }
-  }
-
-  claim if succeeds and result.estimate is :position(point) {
-    every entry in result.used {
-      (point - cameras[sightings[entry.sighting].camera].position).length() >= options.min_distance
-    }
-  }
-
-  claim if succeeds and result.estimate is :position(_) {
-    has_pair_with_depth(cameras, sightings, result.used, options)
-  }
-
-  claim if succeeds and result.estimate is :direction(ray) {
-    starts_at_lowest_camera(cameras, sightings, result.used, ray)
-  }
-
-  claim if succeeds and result.estimate is :direction(ray) {
-    any place: Spot {
-      leads_to(cameras, sightings, result.used, ray, place, options)
-        and rejects_for_place(cameras, sightings, result, place, options)
-    }
-  }
-
-  claim if succeeds and result.estimate is :position(point) {
-    rejects_for_point(cameras, sightings, result, point, options)
   }
 
   claim if succeeds and result.estimate is :unknown {
-    every entry in result.rejected {
+    result.used.is_empty() and every entry in result.rejected {
       if direction_of(cameras, sightings, entry.sighting) is none {
         entry.reason is :no_ray
       } else {
@@ -151,9 +122,9 @@ pub fn locate(cameras: [Camera], sightings: [Sighting], options: Options = Optio
   limit = options.max_error
   first = consensus.from_pairs(views, limit) else return input.as_unknown(:clear)
   (best, choice) = consensus.largest(views, first, limit, options.min_views, options.max_trials)
-  input.as_position(best.spot_for_position(limit), choice)
-    else input.as_direction(best.spot, choice)
-    else input.as_unknown(choice)
+  Answer { estimate, used, rejected, .. } =
+    input.answer(input.lone_draft(best)) else return input.as_unknown(choice)
+  Location { estimate: estimate.as_estimate(), used, rejected, choice }
 }
 
 // Returns where in a camera's picture to look for something that's on a ray. The ray may come from

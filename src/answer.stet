@@ -1,23 +1,122 @@
-// Turns a fit into the answer that the caller gets.
+// Turns a fit into the answer that the caller gets. `locate` and `locate_frame` differ only in the
+// draft that they make of a fit. Each draft is then measured against the caller's own sightings,
+// and nothing is taken on trust from the search.
 
 part of sightlines
 
-// Returns none unless enough views support the spot's position, and two of them give it a depth.
-fn Input.as_position(self, spot: Spot, choice: Choice) -> Location? {
+// An answer that has yet to be checked. It's the position `point` if that passes, and otherwise the
+// direction of `spot`. It needs `min_views` sightings, and may only use `own`, if that's given.
+data Draft { point: Vector?, spot: Spot, own: Set<Int>?, min_views: Int }
+
+// A lone marker has every sighting to itself, so it uses whichever suit the answer. Those needn't
+// be the fit's, and its position can stand even if rounding costs it a view.
+fn Input.lone_draft(self, fit: Fit) -> Draft {
+  point = fit.spot_for_position(@options.max_error).position()
+  Draft { point, spot: fit.spot, own: none, min_views: @options.min_views }
+}
+
+// A frame's order, ties and twins were settled by its fits. So a marker there uses all of its fit's
+// views and no others, and has just the position that the spacing went by.
+fn Input.frame_draft(self, fit: Fit, taken: Set<Int>) -> Draft {
+  Draft {
+    point: fit.position(@options.max_error, @min_sine()),
+    spot: fit.spot,
+    own: consensus.members(fit).difference(taken),
+    min_views: max(fit.views.size, @options.min_views),
+  }
+}
+
+// Where an answer's sightings are measured from. A direction alone doesn't say where it appears.
+type Target = point(Vector) | spot(Spot)
+
+data Answer { estimate: Placement, target: Target, used: List<Used>, rejected: List<Rejected> }
+
+// Returns none if the draft passes neither as a position nor as a direction.
+fn Input.answer(self, draft: Draft) -> Answer? {
+  claim if result is some(answer) { @bears_out(draft, answer) }
+
+  @as_position(draft) else @as_direction(draft)
+}
+
+fn Input.as_position(self, draft: Draft) -> Answer? {
+  claim if result is some(answer) { @bears_out(draft, answer) }
+
+  point = try draft.point
+  Verdicts { used, rejected } = try @measure(draft, :point(point))
+  if not @has_depth(used) { return none }
+  Answer { estimate: :position(point), target: :point(point), used, rejected }
+}
+
+fn Input.as_direction(self, draft: Draft) -> Answer? {
+  claim if result is some(answer) { @bears_out(draft, answer) }
+
+  // A negative nearness would be a place behind the cameras, which they'd seem to see.
+  if not draft.spot.nearness >= 0.0 { return none }
+  Verdicts { used, rejected } = try @measure(draft, :spot(draft.spot))
+  ray = try @ray_to(draft.spot, used)
+  Answer { estimate: :direction(ray), target: :spot(draft.spot), used, rejected }
+}
+
+spec fn Input.bears_out(self, draft: Draft, answer: Answer) -> Bool {
+  Answer { estimate, target, used, rejected } = answer
+  stands_at(@cameras, @sightings, estimate, used, target, @options)
+    and @sorts_as_drafted(draft, used, rejected, target)
+}
+
+// The sightings are each listed once, and enough are used, of those that the draft may use. If it
+// may use any, the rest have their true reasons.
+spec fn Input.sorts_as_drafted(
+  self,
+  draft: Draft,
+  used: [Used],
+  rejected: [Rejected],
+  target: Target,
+) -> Bool {
+  lists_each_once(used, rejected, @sightings.size)
+    and is_in_order(used, rejected)
+    and has_distinct_cameras(used, @sightings)
+    and used.size >= draft.min_views
+    and if draft.own is some(own) {
+      every entry in used { own.has(entry.sighting) }
+    } else {
+      has_true_reasons(@cameras, @sightings, used, rejected, target, @options)
+    }
+}
+
+// Returns none if too few of the sightings that the draft may use support the target.
+fn Input.measure(self, draft: Draft, target: Target) -> Verdicts? {
+  claim if result is some(found) { @sorts_as_drafted(draft, found.used, found.rejected, target) }
   claim if result is some(found) {
-    has_pair_with_depth(@cameras, @sightings, found.used, @options)
+    every entry in found.used {
+      supports(@cameras, @sightings, entry, target, @options)
+        and @directions[entry.sighting] is not none
+    }
   }
 
-  claim if result is some(found) {
-    found.estimate is :position(point)
-      and rejects_for_point(@cameras, @sightings, found, point, @options)
+  expected = List.filled_by(@sightings.size, i => {
+    is_barred = draft.own is some(own) and not own.has(i)
+    if is_barred { Expected.nowhere(:no_agreement) } else { @expected(i, target) }
+  })
+
+  verdicts = judge(@sightings, expected, @options.max_error)
+  if verdicts.used.size >= draft.min_views { verdicts } else { none }
+}
+
+fn Input.expected(self, index: Int, target: Target) -> Expected {
+  proved require 0 <= index < @sightings.size
+
+  if @directions[index] is none { return :nowhere(:no_ray) }
+  camera = @cameras[@sightings[index].camera]
+  least = @options.min_distance
+  (pixel, is_far_enough) = match target {
+    :point(point) => (camera.project(point), (point - camera.position).length() >= least)
+    :spot(spot) => (
+      camera.project_direction(spot.seen_from(camera.position)),
+      spot.is_beyond(camera.position, least),
+    )
   }
 
-  point = try spot.position()
-  expected = List.filled_by(@sightings.size, i => @expect_point(i, point))
-  Verdicts { used, rejected } = judge(@sightings, expected, @options.max_error)
-  if used.size < @options.min_views or not @has_depth(used) { return none }
-  Location { estimate: :position(point), used, rejected, choice }
+  if is_far_enough and pixel is some(at) { :at(at) } else { :nowhere(:out_of_view) }
 }
 
 fn Input.has_depth(self, used: [Used]) -> Bool {
@@ -45,26 +144,6 @@ fn Input.has_depth(self, used: [Used]) -> Bool {
   false
 }
 
-// Returns none unless enough views support the spot.
-fn Input.as_direction(self, spot: Spot, choice: Choice) -> Location? {
-  claim if result is some(found) {
-    found.estimate is :direction(ray)
-      and starts_at_lowest_camera(@cameras, @sightings, found.used, ray)
-      and leads_to(@cameras, @sightings, found.used, ray, spot, @options)
-  }
-
-  claim if result is some(found) {
-    rejects_for_place(@cameras, @sightings, found, spot, @options)
-  }
-
-  // A negative nearness would be a place behind the cameras, which they'd seem to see.
-  if not spot.nearness >= 0.0 { return none }
-  expected = List.filled_by(@sightings.size, i => @expect_spot(i, spot))
-  Verdicts { used, rejected } = judge(@sightings, expected, @options.max_error)
-  if used.size < @options.min_views { return none }
-  Location { estimate: :direction(try @ray_to(spot, used)), used, rejected, choice }
-}
-
 fn Input.ray_to(self, spot: Spot, used: [Used]) -> Ray? {
   proved require every entry in used { 0 <= entry.sighting < @sightings.size }
 
@@ -78,31 +157,16 @@ fn Input.ray_to(self, spot: Spot, used: [Used]) -> Ray? {
   Ray { origin, direction: try spot.seen_from(origin).normalize() }
 }
 
+fn Placement.as_estimate(self) -> Estimate {
+  match self {
+    :position(point) => :position(point)
+    :direction(ray) => :direction(ray)
+  }
+}
+
 fn Input.as_unknown(self, choice: Choice) -> Location {
   expected =
     @directions.map(each => Expected.nowhere(if each is none { :no_ray } else { :no_agreement }))
   Verdicts { used, rejected } = judge(@sightings, expected, @options.max_error)
   Location { estimate: :unknown, used, rejected, choice }
-}
-
-fn Input.expect_point(self, index: Int, point: Vector) -> Expected {
-  proved require 0 <= index < @sightings.size
-
-  camera = @cameras[@sightings[index].camera]
-  is_far_enough = (point - camera.position).length() >= @options.min_distance
-  expect_at(camera.project(point), is_far_enough, @directions[index])
-}
-
-fn Input.expect_spot(self, index: Int, spot: Spot) -> Expected {
-  proved require 0 <= index < @sightings.size
-
-  camera = @cameras[@sightings[index].camera]
-  pixel = camera.project_direction(spot.seen_from(camera.position))
-  expect_at(pixel, spot.is_beyond(camera.position, @options.min_distance), @directions[index])
-}
-
-fn expect_at(pixel: Pixel?, is_far_enough: Bool, direction: Vector?) -> Expected {
-  if direction is none { return :nowhere(:no_ray) }
-  if not is_far_enough { return :nowhere(:out_of_view) }
-  :at(pixel else return :nowhere(:out_of_view))
 }

@@ -14,12 +14,102 @@ spec fn is_good_input(cameras: [Camera], sightings: [Sighting], options: Options
     and every sighting in sightings { 0 <= sighting.camera < cameras.size }
 }
 
-// The point is in front of the sighting's camera, and appears `error` pixels from the sighting.
-spec fn supports(cameras: [Camera], sighting: Sighting, point: Vector, error: F64) -> Bool {
-  cameras.get(sighting.camera) is some(camera)
-    and (point - camera.position).dot(camera.forward) > 0.0
-    and camera.project(point) is some(pixel)
-    and error == (pixel - sighting.pixel).length()
+// There are at least `min_views` sightings, each from a different camera, in the caller's order.
+spec fn has_enough_cameras(used: [Used], sightings: [Sighting], options: Options) -> Bool {
+  used.size >= options.min_views and has_distinct_cameras(used, sightings) and is_in_order(used, [])
+}
+
+spec fn placement_of(estimate: Estimate) -> Placement? {
+  match estimate {
+    :position(point) => Placement.position(point)
+    :direction(ray) => Placement.direction(ray)
+    :unknown => none
+  }
+}
+
+// Each used sighting supports the target. A position is the target itself, and has a depth. A
+// direction points at the target, which may be infinitely far away.
+spec fn stands_at(
+  cameras: [Camera],
+  sightings: [Sighting],
+  estimate: Placement,
+  used: [Used],
+  target: Target,
+  options: Options,
+) -> Bool {
+  (every entry in used { supports(cameras, sightings, entry, target, options) })
+    and match estimate {
+      :position(point) => identical(target, Target.point(point))
+        and has_pair_with_depth(cameras, sightings, used, options)
+      :direction(ray) => target is :spot(place)
+        and place.nearness >= 0.0
+        and identical(toward(place, ray.origin).normalize(), some(ray.direction))
+        and starts_at_lowest_camera(cameras, sightings, used, ray)
+    }
+}
+
+// The target is in front of the sighting's camera and far enough from it, and appears there with
+// the error that's reported, within the limit.
+spec fn supports(
+  cameras: [Camera],
+  sightings: [Sighting],
+  entry: Used,
+  target: Target,
+  options: Options,
+) -> Bool {
+  sightings.get(entry.sighting) is some(sighting)
+    and cameras.get(sighting.camera) is some(camera)
+    and is_in_front(target, camera)
+    and is_at_least(target, camera.position, options.min_distance)
+    and appears_at(target, camera) is some(pixel)
+    and entry.error == (pixel - sighting.pixel).length()
+    and entry.error <= options.max_error
+}
+
+// Each rejected sighting has its true reason, given where the target appears.
+spec fn has_true_reasons(
+  cameras: [Camera],
+  sightings: [Sighting],
+  used: [Used],
+  rejected: [Rejected],
+  target: Target,
+  options: Options,
+) -> Bool {
+  every entry in rejected {
+    sightings.get(entry.sighting) is some(sighting)
+      and cameras.get(sighting.camera) is some(camera)
+      and if camera.ray(sighting.pixel) is none {
+        entry.reason is :no_ray
+      } else if not is_at_least(target, camera.position, options.min_distance) {
+        entry.reason is :out_of_view
+      } else {
+        pixel = appears_at(target, camera)
+        is_true_reason(entry.reason, sighting, pixel, sightings, used, options.max_error)
+      }
+  }
+}
+
+spec fn appears_at(target: Target, camera: Camera) -> Pixel? {
+  match target {
+    :point(point) => camera.project(point)
+    :spot(place) => camera.project_direction(toward(place, camera.position))
+  }
+}
+
+spec fn is_in_front(target: Target, camera: Camera) -> Bool {
+  match target {
+    :point(point) => (point - camera.position).dot(camera.forward) > 0.0
+    :spot(place) => toward(place, camera.position).dot(camera.forward) > 0.0
+  }
+}
+
+// The target is at least this far from a position. For a spot, both sides are times the nearness.
+spec fn is_at_least(target: Target, position: Vector, distance: F64) -> Bool {
+  match target {
+    :point(point) => (point - position).length() >= distance
+    :spot(place) => (place.direction + (place.anchor - position) * place.nearness).length()
+      >= distance * place.nearness
+  }
 }
 
 spec fn starts_at_lowest_camera(
@@ -36,80 +126,6 @@ spec fn starts_at_lowest_camera(
         sightings.get(other.sighting) is some(sighting) and lowest.camera <= sighting.camera
       }
   }
-}
-
-// The ray points at the place, which may be infinitely far away. The place is in front of each
-// used sighting's camera and far enough from it, and appears there with the error that's reported,
-// within the limit.
-spec fn leads_to(
-  cameras: [Camera],
-  sightings: [Sighting],
-  used: [Used],
-  ray: Ray,
-  place: Spot,
-  options: Options,
-) -> Bool {
-  place.nearness >= 0.0
-    and identical(toward(place, ray.origin).normalize(), some(ray.direction))
-    and every entry in used {
-      sightings.get(entry.sighting) is some(sighting)
-        and cameras.get(sighting.camera) is some(camera)
-        and toward(place, camera.position).dot(camera.forward) > 0.0
-        and is_at_least(place, camera.position, options.min_distance)
-        and camera.project_direction(toward(place, camera.position)) is some(pixel)
-        and entry.error == (pixel - sighting.pixel).length()
-        and entry.error <= options.max_error
-    }
-}
-
-// Each rejected sighting has its true reason, given where the point appears.
-spec fn rejects_for_point(
-  cameras: [Camera],
-  sightings: [Sighting],
-  found: Location,
-  point: Vector,
-  options: Options,
-) -> Bool {
-  every entry in found.rejected {
-    sightings.get(entry.sighting) is some(sighting)
-      and cameras.get(sighting.camera) is some(camera)
-      and if camera.ray(sighting.pixel) is none {
-        entry.reason is :no_ray
-      } else if not (point - camera.position).length() >= options.min_distance {
-        entry.reason is :out_of_view
-      } else {
-        pixel = camera.project(point)
-        is_true_reason(entry.reason, sighting, pixel, sightings, found.used, options.max_error)
-      }
-  }
-}
-
-// Each rejected sighting has its true reason, given where the place appears.
-spec fn rejects_for_place(
-  cameras: [Camera],
-  sightings: [Sighting],
-  found: Location,
-  place: Spot,
-  options: Options,
-) -> Bool {
-  every entry in found.rejected {
-    sightings.get(entry.sighting) is some(sighting)
-      and cameras.get(sighting.camera) is some(camera)
-      and if camera.ray(sighting.pixel) is none {
-        entry.reason is :no_ray
-      } else if not is_at_least(place, camera.position, options.min_distance) {
-        entry.reason is :out_of_view
-      } else {
-        pixel = camera.project_direction(toward(place, camera.position))
-        is_true_reason(entry.reason, sighting, pixel, sightings, found.used, options.max_error)
-      }
-  }
-}
-
-// The place is at least this far from a position. Both sides are times the nearness.
-spec fn is_at_least(place: Spot, position: Vector, distance: F64) -> Bool {
-  (place.direction + (place.anchor - position) * place.nearness).length()
-    >= distance * place.nearness
 }
 
 // Two of the used sightings' rays keep all three rules on depth.
@@ -139,6 +155,8 @@ spec fn direction_of(cameras: [Camera], sightings: [Sighting], index: Int) -> Ve
   sighting = try sightings.get(index)
   (try (try cameras.get(sighting.camera)).ray(sighting.pixel)).direction
 }
+
+// The rest are only for a frame.
 
 spec fn uses(marker: Marker, index: Int) -> Bool {
   any entry in marker.used { entry.sighting == index }
@@ -173,36 +191,6 @@ spec fn lists_the_rest(leftovers: [Leftover], markers: [Marker], count: Int) -> 
     }
 }
 
-// There are at least `min_views` sightings, each from a different camera, in the caller's order.
-spec fn has_enough_cameras(used: [Used], sightings: [Sighting], options: Options) -> Bool {
-  used.size >= options.min_views and has_distinct_cameras(used, sightings) and is_in_order(used, [])
-}
-
-// The marker's estimate is the target, or points at it, and keeps the rules on error, distance and
-// depth that `locate` claims of its own.
-spec fn stands_at(
-  cameras: [Camera],
-  sightings: [Sighting],
-  marker: Marker,
-  target: Target,
-  options: Options,
-) -> Bool {
-  match marker.estimate {
-    :position(point) => identical(target, Target.point(point))
-      and has_pair_with_depth(cameras, sightings, marker.used, options)
-      and every entry in marker.used {
-        sightings.get(entry.sighting) is some(sighting)
-          and supports(cameras, sighting, point, entry.error)
-          and entry.error <= options.max_error
-          and cameras.get(sighting.camera) is some(camera)
-          and (point - camera.position).length() >= options.min_distance
-      }
-    :direction(ray) => target is :spot(place)
-      and starts_at_lowest_camera(cameras, sightings, marker.used, ray)
-      and leads_to(cameras, sightings, marker.used, ray, place, options)
-  }
-}
-
 // The sighting has a ray, and is within the limit of the marker, which uses one from its camera.
 spec fn outdoes(
   cameras: [Camera],
@@ -214,13 +202,8 @@ spec fn outdoes(
 ) -> Bool {
   sighting = sightings.get(index) else return false
   camera = cameras.get(sighting.camera) else return false
-  appears = match target {
-    :point(point) => camera.project(point)
-    :spot(place) => camera.project_direction(toward(place, camera.position))
-  }
-
   camera.ray(sighting.pixel) is not none
-    and appears is some(pixel)
+    and appears_at(target, camera) is some(pixel)
     and (pixel - sighting.pixel).length() <= options.max_error
     and any entry in marker.used { sightings.get(entry.sighting)?.camera == sighting.camera }
 }
