@@ -8,7 +8,7 @@ part frame, src/answer, src/input, src/rules
 
 import ./src/camera
 import ./src/consensus
-import ./src/depth { Beam, fix_depth, keeps_depth_rules }
+import ./src/depth { Beam, has_depth, keeps_depth_rules }
 import ./src/epipolar
 import ./src/fit { Fit }
 import ./src/grouping { Group, Grouping }

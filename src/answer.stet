@@ -43,7 +43,7 @@ fn Input.as_position(self, draft: Draft) -> Answer? {
 
   point = try draft.point
   Verdicts { used, rejected } = try @measure(draft, :point(point))
-  if not @has_depth(used) { return none }
+  if not @gives_depth(used) { return none }
   Answer { estimate: :position(point), target: :point(point), used, rejected }
 }
 
@@ -119,29 +119,14 @@ fn Input.expected(self, index: Int, target: Target) -> Expected {
   if is_far_enough and pixel is some(at) { :at(at) } else { :nowhere(:out_of_view) }
 }
 
-fn Input.has_depth(self, used: [Used]) -> Bool {
+fn Input.gives_depth(self, used: [Used]) -> Bool {
   proved require every entry in used { 0 <= entry.sighting < @sightings.size }
   proved require every entry in used { @directions[entry.sighting] is not none }
 
   claim if result { has_pair_with_depth(@cameras, @sightings, used, @options) }
 
-  // A beam takes a while to work out, and the first two are usually enough.
-  min_sine = @min_sine()
-  var beams = List<Beam>()
-  for at, entry in used {
-    invariant beams.size == at
-    invariant every i, beam in beams {
-      identical(beam_of(@cameras, @sightings, used[i].sighting, @options.max_error), some(beam))
-    }
-
-    direction = @directions[entry.sighting] else panic("a sighting with no ray isn't used")
-    beam = Beam.of(@cameras[@sightings[entry.sighting].camera], direction, @options.max_error)
-    prove identical(beam_of(@cameras, @sightings, entry.sighting, @options.max_error), some(beam))
-    if beams.any(earlier => fix_depth(earlier, beam, min_sine)) { return true }
-    beams.push(beam)
-  }
-
-  false
+  views = used.map(entry => @view(entry.sighting) else panic("a sighting with no ray isn't used"))
+  has_depth(views, @options.max_error, @min_sine())
 }
 
 fn Input.ray_to(self, spot: Spot, used: [Used]) -> Ray? {

@@ -2,6 +2,7 @@
 
 import vectors { vec2 }
 import ./camera { Camera, Vector, baseline, way_between }
+import ./spot { View }
 
 // A blur is made wider by at least this fraction, for the ways of turning that aren't walked.
 const allowance = 0.01
@@ -55,6 +56,35 @@ fn pixels_per_radian(camera: Camera, direction: Vector) -> F64? {
   // This is the gradients' smaller singular value.
   (xx, yy, xy) = (seen.of_x.length_squared(), seen.of_y.length_squared(), seen.of_x.dot(seen.of_y))
   ((xx + yy) / 2.0 - vec2(xy, (xx - yy) / 2.0).length()).sqrt()
+}
+
+// Whether any two of the views give a depth. `min_sine` is as for `fix_depth`.
+pub fn has_depth(views: [View], limit: F64, min_sine: F64) -> Bool {
+  claim if result {
+    any a in views {
+      any b in views {
+        keeps_depth_rules(beam_along(a, limit), beam_along(b, limit), min_sine)
+      }
+    }
+  }
+
+  // A beam takes a while to work out, and the first two are usually enough.
+  var beams = List<Beam>()
+  for at, view in views {
+    invariant beams.size == at
+    invariant every i, beam in beams { identical(beam, beam_along(views[i], limit)) }
+
+    beam = Beam.of(view.camera, view.direction, limit)
+    if beams.any(earlier => fix_depth(earlier, beam, min_sine)) { return true }
+    beams.push(beam)
+  }
+
+  false
+}
+
+pub spec fn beam_along(view: View, limit: F64) -> Beam {
+  View { camera, direction, .. } = view
+  Beam { origin: camera.position, direction, blur: blur_of(camera, direction, limit) }
 }
 
 // Two rays and the line between their cameras make a triangle, which gives a depth only if none of

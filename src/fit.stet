@@ -3,7 +3,7 @@
 
 import vectors { vec3 }
 import ./camera { Vector, baseline }
-import ./depth { Beam, fix_depth }
+import ./depth { has_depth }
 import ./equations { Bound, Change, Equations }
 import ./spot { Miss, Spot, View, is_seen, squared_error }
 
@@ -95,19 +95,11 @@ fn back_away(views: [View], start: Spot) -> Spot? {
 // Returns none if the fit only gives a direction. `min_sine` is as for `fix_depth`.
 pub fn Fit.position(self, limit: F64, min_sine: F64) -> Vector? {
   spot = @spot_for_position(limit)
-  if not (bears_rounding(@views, spot, limit) and @has_depth(limit, min_sine)) { return none }
-  spot.position()
-}
-
-fn Fit.has_depth(self, limit: F64, min_sine: F64) -> Bool {
-  var beams = List<Beam>()
-  for view in @views {
-    beam = Beam.of(view.camera, view.direction, limit)
-    if beams.any(earlier => fix_depth(earlier, beam, min_sine)) { return true }
-    beams.push(beam)
+  if not (bears_rounding(@views, spot, limit) and has_depth(@views, limit, min_sine)) {
+    return none
   }
 
-  false
+  spot.position()
 }
 
 // A position is rounded to the world's coordinates, which are coarse far from their origin, and
