@@ -13,6 +13,7 @@ import ./src/epipolar
 import ./src/fit { Fit }
 import ./src/grouping { Group, Grouping }
 import ./src/lens
+import ./src/position { position_with_depth, spot_for_position }
 import ./src/spacing { Spacing }
 import ./src/spot { Spot, View, toward }
 import ./src/verdicts {

@@ -11,7 +11,7 @@ data Draft { point: Vector?, spot: Spot, own: Set<Int>?, min_views: Int }
 // A lone marker has every sighting to itself, so it uses whichever suit the answer. Those needn't
 // be the fit's, and its position can stand even if rounding costs it a view.
 fn Input.lone_draft(self, fit: Fit) -> Draft {
-  point = fit.spot_for_position(@options.max_error).position()
+  point = spot_for_position(fit, @options.max_error).position()
   Draft { point, spot: fit.spot, own: none, min_views: @options.min_views }
 }
 
@@ -19,7 +19,7 @@ fn Input.lone_draft(self, fit: Fit) -> Draft {
 // views and no others, and has just the position that the spacing went by.
 fn Input.frame_draft(self, fit: Fit, taken: Set<Int>) -> Draft {
   Draft {
-    point: fit.position(@options.max_error, @min_sine()),
+    point: position_with_depth(fit, @options.max_error, @min_sine()),
     spot: fit.spot,
     own: consensus.members(fit).difference(taken),
     min_views: max(fit.views.size, @options.min_views),

@@ -1,4 +1,4 @@
-// Works out one step of a fit.
+// Solves the equations for one step of a fit.
 
 import vectors { Vec3, vec3 }
 

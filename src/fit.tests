@@ -1,6 +1,6 @@
 import random
-import vectors { vec2 }
-import ./camera { Camera }
+import vectors { vec2, vec3 }
+import ./camera { Camera, Vector }
 import ./scenes {
   aimed, any_offset, any_point, any_ring, origin, pixel_of, sightings_of, stereo, views_of,
 }

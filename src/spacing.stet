@@ -5,6 +5,7 @@ import vectors { vec3 }
 import ./camera { Vector }
 import ./depth { blur_of }
 import ./fit { Fit }
+import ./position { position_with_depth }
 import ./spot { View }
 
 pub type Spacing {
@@ -14,17 +15,17 @@ pub type Spacing {
   positions: List<Vector> = [],
 }
 
-// `limit` and `min_sine` decide which fits have a position, as in `Fit.position`.
+// `limit` and `min_sine` decide which fits have a position, as in `position_with_depth`.
 pub fn Spacing.new(least: F64, limit: F64, min_sine: F64) -> Spacing {
   Spacing { least, limit, min_sine }
 }
 
 pub fn Spacing.keep(edit self, marker: Fit) {
-  if marker.position(@limit, @min_sine) is some(point) { @positions.push(point) }
+  if position_with_depth(marker, @limit, @min_sine) is some(point) { @positions.push(point) }
 }
 
 pub fn Spacing.is_twin(self, found: Fit) -> Bool {
-  found.position(@limit, @min_sine) is some(point)
+  position_with_depth(found, @limit, @min_sine) is some(point)
     and @positions.any(kept => (point - kept).length() < @least)
 }
 
@@ -32,7 +33,7 @@ pub fn Spacing.is_twin(self, found: Fit) -> Bool {
 // twin. This may miss that it's so. Without it, a search would have to fit every subset of a twin.
 pub fn Spacing.confines(self, base: Fit, most_error: F64) -> Bool {
   // More views never take a depth away, so none of those sets is a direction.
-  point = base.position(@limit, @min_sine) else return false
+  point = position_with_depth(base, @limit, @min_sine) else return false
   room = @least - (@positions.map(kept => (point - kept).length()).min() else return false)
 
   // The places that suit those sets are all of a piece with `point`. So if none is on the sphere

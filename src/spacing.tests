@@ -33,7 +33,9 @@ test "a twin is nearer than the spacing to any position that's been kept" {
 test "exactly that far apart is far enough" {
   cameras = rig()
   (low, high) = (fit_at(cameras, 0.0), fit_at(cameras, 0.25))
-  gap = ((try high.position(2.0, 0.0)) - (try low.position(2.0, 0.0))).length()
+  gap = (
+    (try position_with_depth(high, 2.0, 0.0)) - (try position_with_depth(low, 2.0, 0.0))
+  ).length()
   expect not spacing_from(gap, low).is_twin(high)
   expect spacing_from(gap * (1.0 + 1e-15), low).is_twin(high)
   expect not spacing_from(0.0, low).is_twin(low)

@@ -148,6 +148,10 @@ pub fn is_seen(views: [View], spot: Spot) -> Bool {
   views.all(view => view.camera.project_direction(spot.seen_from(view.camera.position)) is not none)
 }
 
+pub fn is_far_enough(views: [View], spot: Spot) -> Bool {
+  views.all(view => view.is_far_enough(spot))
+}
+
 pub fn squared_error(views: [View], spot: Spot) -> F64 {
   var total = 0.0
   for view in views { total += view.error(spot).powi(2) }
