@@ -111,7 +111,7 @@ fn Input.expected(self, index: Int, target: Target) -> Expected {
   (pixel, is_far_enough) = match target {
     :point(point) => (camera.project(point), (point - camera.position).length() >= least)
     :spot(spot) => (
-      camera.project_direction(spot.seen_from(camera.position)),
+      camera.project_direction(spot.snapped_way_from(camera.position)),
       spot.is_beyond(camera.position, least),
     )
   }
@@ -139,7 +139,7 @@ fn Input.ray_to(self, spot: Spot, used: [Used]) -> Ray? {
 
   lowest = try used.min_by(entry => @sightings[entry.sighting].camera)
   origin = @cameras[@sightings[lowest.sighting].camera].position
-  Ray { origin, direction: try spot.seen_from(origin).normalize() }
+  Ray { origin, direction: try spot.snapped_way_from(origin).normalize() }
 }
 
 fn Placement.as_estimate(self) -> Estimate {

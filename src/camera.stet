@@ -12,7 +12,8 @@ pub type Vector = Vec3<F64>
 const place_rounding = 2e-14
 
 // Returns the way from one camera's position to another's, which is 0 if they're one place. Use it
-// for every such difference, since any two rays could meet across a gap that's only rounding.
+// wherever rays are compared, since any two could meet across a gap that's only rounding. Only a
+// distance from a camera goes by the plain difference, as `Spot.exact_way_from` explains.
 pub fn baseline(from: Vector, to: Vector) -> Vector {
   claim identical(result, way_between(from, to))
 

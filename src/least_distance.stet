@@ -4,6 +4,9 @@ import ./descent { settle }
 import ./spot { Spot, View, is_far_enough }
 import ./step { Penalty, Step, moved, newton_step }
 
+// A spot that's too near by no more than this fraction is taken to be right at the least distance.
+const borderline_shortfall = 1e-8
+
 // `spot` is the views' best fit at any distance. Returns none if it finds no place that's both far
 // enough and within the limit.
 pub fn keep_away(views: [View], spot: Spot, limit: F64) -> Spot? {
@@ -30,13 +33,21 @@ fn step_aside(views: [View], spot: Spot, limit: F64) -> Spot? {
   first = try spot.direction.unit_perpendicular()
   angle = min(limit / (try views.first()).camera.optics.lens.fx / 4.0, 0.01)
   aside = Step { turn: (first + spot.direction.cross(first)) * angle, approach: 0.0, gain: 0.0 }
-  found = settle_farther(views, moved(spot, aside, 1.0), limit)
-  if found is not none { return found }
 
-  // Other cameras may block that side. The other is only worth the time for a spot that's right at
+  // Other cameras may block one side. The other is only worth the time for a spot that's right at
   // the least distance, since most that come here have no way out.
-  if not is_far_enough(with_distance(views, least => least * (1.0 - 1e-8)), spot) { return none }
-  settle_farther(views, moved(spot, aside, -1.0), limit)
+  for side in [1.0, -1.0] {
+    if settle_farther(views, moved(spot, aside, side), limit) is some(found) { return found }
+    if not is_borderline(views, spot) { break }
+  }
+
+  none
+}
+
+fn is_borderline(views: [View], spot: Spot) -> Bool {
+  views.all(view => {
+    spot.is_beyond(view.camera.position, view.min_distance * (1.0 - borderline_shortfall))
+  })
 }
 
 // Makes the least move that takes a spot far enough from every camera.

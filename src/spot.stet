@@ -8,7 +8,8 @@ import ./lens { Pixel }
 pub data Sighting { camera: Int, pixel: Pixel }
 
 // A sighting with its camera, and the unit direction of its ray. `index` is its place in the
-// caller's list. The view can't support a spot that's nearer to its camera than `min_distance`.
+// caller's list. The view can't support a spot that's nearer to its camera than `min_distance`,
+// which has to be the same for all of the views in a search.
 pub data View {
   index: Int,
   sighting: Sighting,
@@ -23,7 +24,8 @@ pub fn View.is_far_enough(self, spot: Spot) -> Bool {
 
 // Returns how many pixels the sighting is from where the spot appears, or infinity if it doesn't.
 pub inline fn View.error(self, spot: Spot) -> F64 {
-  pixel = @camera.project_direction(spot.seen_from(@camera.position)) else return F64.infinity()
+  pixel =
+    @camera.project_direction(spot.snapped_way_from(@camera.position)) else return F64.infinity()
   (pixel - @sighting.pixel).length()
 }
 
@@ -33,7 +35,7 @@ pub data Miss { error: F64, overshoot: F64 }
 // Like `error`, but carries on past the lens's reach. Returns none if the spot isn't in front.
 // It's inline so that a loop over the views only sizes up the spot's anchor once.
 pub inline fn View.miss(self, spot: Spot) -> Miss? {
-  slope = try @camera.slope_ahead(spot.seen_from(@camera.position))
+  slope = try @camera.slope_ahead(spot.snapped_way_from(@camera.position))
   (overshoot, _) = @camera.optics.overshoot(slope)
   Miss { error: (@camera.optics.pixel(slope) - @sighting.pixel).length(), overshoot }
 }
@@ -43,8 +45,9 @@ pub inline fn View.miss(self, spot: Spot) -> Miss? {
 // never negative, and the direction has a length of 1.
 pub data Spot { anchor: Vector, direction: Vector, nearness: F64 }
 
-// Returns the direction from `position` to the spot, with no particular length.
-pub fn Spot.seen_from(self, position: Vector) -> Vector {
+// Returns the way from `position` to the spot, times the nearness. A position that's at one place
+// with the anchor is snapped to it. Pixels go by this, so that a tripod's pictures give no depth.
+pub fn Spot.snapped_way_from(self, position: Vector) -> Vector {
   claim identical(result, toward(self, position))
 
   @direction - baseline(@anchor, position) * @nearness
@@ -58,15 +61,15 @@ pub spec fn toward(place: Spot, position: Vector) -> Vector {
   place.direction - way_between(place.anchor, position) * place.nearness
 }
 
-// Like `seen_from`, but from the very position, even if that's at one place with the anchor. The
-// least distance goes by this, so that it's the same wherever the spot is anchored.
-pub fn Spot.offset_from(self, position: Vector) -> Vector {
+// Like `snapped_way_from`, but from the very position, even if that's at one place with the anchor.
+// The least distance goes by this, so that it's the same wherever the spot is anchored.
+pub fn Spot.exact_way_from(self, position: Vector) -> Vector {
   @direction + (@anchor - position) * @nearness
 }
 
 // Whether the spot is at least `distance` from `position`.
 pub fn Spot.is_beyond(self, position: Vector, distance: F64) -> Bool {
-  @offset_from(position).length() >= distance * @nearness
+  @exact_way_from(position).length() >= distance * @nearness
 }
 
 // Returns none if the spot is infinitely far away.
@@ -80,13 +83,13 @@ pub fn Spot.anchored_nearby(self, views: [View]) -> Spot {
   // A move to another camera at the same place would take the spot along with it.
   anchor = nearest(views, self).camera.position
   if baseline(@anchor, anchor) == vec3(0.0, 0.0, 0.0) { return self }
-  direction = @seen_from(anchor)
+  direction = @snapped_way_from(anchor)
   length = direction.length()
   Spot { anchor, direction: direction / length, nearness: @nearness / length }
 }
 
 fn nearest(views: [View], spot: Spot) -> read View {
-  views.min_by(view => spot.seen_from(view.camera.position).length_squared())
+  views.min_by(view => spot.snapped_way_from(view.camera.position).length_squared())
     else panic("there's a view")
 }
 
@@ -145,7 +148,9 @@ fn squared_miss(views: [View], spot: Spot) -> F64 {
 }
 
 pub fn is_seen(views: [View], spot: Spot) -> Bool {
-  views.all(view => view.camera.project_direction(spot.seen_from(view.camera.position)) is not none)
+  views.all(
+    view => view.camera.project_direction(spot.snapped_way_from(view.camera.position)) is not none
+  )
 }
 
 pub fn is_far_enough(views: [View], spot: Spot) -> Bool {

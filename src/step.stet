@@ -54,9 +54,9 @@ pub fn newton_step(views: [View], spot: Spot, penalty: Penalty) -> Step? {
   second = spot.direction.cross(first)
   var equations = Equations.new(), span = 0.0
   for view in views {
-    seen = try view.camera.project_with_gradients(spot.seen_from(view.camera.position))
-    moves = Moves { first, second, baseline: -baseline(spot.anchor, view.camera.position) }
-    span = max(span, moves.baseline.max_abs_component())
+    seen = try view.camera.project_with_gradients(spot.snapped_way_from(view.camera.position))
+    moves = Moves { first, second, to_anchor: -baseline(spot.anchor, view.camera.position) }
+    span = max(span, moves.to_anchor.max_abs_component())
     if seen.overshoot > 0.0 {
       push = -penalty.rim_stiffness * seen.overshoot
       equations.add(moves.rate(seen.of_overshoot), push, penalty.rim_stiffness)
@@ -101,14 +101,17 @@ fn distant_change(
   first: Vector,
   second: Vector,
 ) -> Change? {
+  // This is the nearness at the least distance. Any view gives it, since they all have the same
+  // least distance. That's over 0, or the fit would have had nothing to keep away from.
+  z_unit = (1.0 - distance_margin) / (try views.first()).min_distance
   approach = vec3(0.0, 0.0, 1.0)
-  var bounds = List<Bound>(), z_unit = 0.0
+  var bounds = List<Bound>()
   for view in views {
-    seen = spot.offset_from(view.camera.position)
-    moves = Moves { first, second, baseline: spot.anchor - view.camera.position }
-    z_unit = (1.0 - distance_margin) / view.min_distance
-    rate = moves.rate(try seen.normalize()) * z_unit - approach
-    bounds.push(Bound { rate, slack: seen.length() * z_unit - spot.nearness })
+    // The least distance goes by each camera's own position, so `baseline` would be wrong here.
+    way = spot.exact_way_from(view.camera.position)
+    moves = Moves { first, second, to_anchor: spot.anchor - view.camera.position }
+    rate = moves.rate(try way.normalize()) * z_unit - approach
+    bounds.push(Bound { rate, slack: way.length() * z_unit - spot.nearness })
   }
 
   // The nearness can't be negative, even by rounding.
@@ -117,10 +120,11 @@ fn distant_change(
   vec3(change.x, change.y, max(change.z, -spot.nearness))
 }
 
-// How each of the unknowns moves the direction that one camera sees the spot in.
-data Moves { first: Vector, second: Vector, baseline: Vector }
+// How each of the unknowns moves the way from one camera to the spot. `to_anchor` is the way from
+// that camera to the spot's anchor.
+data Moves { first: Vector, second: Vector, to_anchor: Vector }
 
-// Turns a gradient with respect to that direction into one with respect to the unknowns.
+// Turns a gradient with respect to the way to the spot into one with respect to the unknowns.
 fn Moves.rate(self, gradient: Vector) -> Change {
-  vec3(gradient.dot(@first), gradient.dot(@second), gradient.dot(@baseline))
+  vec3(gradient.dot(@first), gradient.dot(@second), gradient.dot(@to_anchor))
 }
