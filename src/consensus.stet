@@ -5,8 +5,9 @@
 // larger.
 
 import ./fit { Fit, fit }
+import ./guess { first_guess }
 import ./sieve { Sieve }
-import ./spot { Spot, View, first_guess }
+import ./spot { Spot, View }
 
 // Tries the place where each pair of rays meets, and keeps the one that the most views support.
 // Returns none if no two views agree. Each camera's views have to be next to each other.
@@ -122,12 +123,12 @@ fn Search.explore(edit self, kept: [View], open: [View]) {
   }
 }
 
-// Returns the candidates that agree with `kept`, each taken alone, or none if too few do.
-fn Search.screen(edit self, kept: [View], candidates: [View]) -> List<View>? {
-  claim if succeeds and result is some(found) { found.size <= candidates.size }
+// Returns those of `others` that agree with `kept`, each taken alone, or none if too few do.
+fn Search.screen(edit self, kept: [View], others: [View]) -> List<View>? {
+  claim if succeeds and result is some(found) { found.size <= others.size }
 
   var companions = List<View>()
-  for i, view in reverse candidates {
+  for i, view in reverse others {
     if kept.size + companions.size + i + 1 < @size_needed() { return none }
     is_new_camera = kept.all(other => other.sighting.camera != view.sighting.camera)
     if is_new_camera and @trial(kept + [view]) is not none { companions.push(view) }

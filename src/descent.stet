@@ -75,7 +75,7 @@ fn gauss_newton(views: [View], start: Spot, penalty: Penalty) -> Spot? {
     spot = spot.anchored_nearby(views)
     step = try newton_step(views, spot, penalty)
     if not step.gain > cost * 1e-12 + 1e-20 { break }
-    (next, next_cost) = line_search(views, spot, penalty, step, cost) else break
+    (next, next_cost) = backtrack(views, spot, penalty, step, cost) else break
     spot = next
     cost = next_cost
   }
@@ -84,7 +84,7 @@ fn gauss_newton(views: [View], start: Spot, penalty: Penalty) -> Spot? {
 }
 
 // Takes as much of the step as lowers the cost, and returns the new spot and its cost.
-fn line_search(views: [View], spot: Spot, penalty: Penalty, step: Step, cost: F64) -> (Spot, F64)? {
+fn backtrack(views: [View], spot: Spot, penalty: Penalty, step: Step, cost: F64) -> (Spot, F64)? {
   // With no pull, a whole step would put a view right on its wall, where the next step wouldn't see
   // it. Two views could then push the spot back and forth for a long time.
   var share = if penalty.pull > 0.0 { 1.0 } else { 0.9 }

@@ -40,7 +40,7 @@ pub fn Equations.solve(self, least_z: F64, most_z: F64) -> Change {
 // A change keeps a bound if `slack + rate.dot(change)` isn't negative.
 pub data Bound { rate: Change, slack: F64 }
 
-// Rounding alone doesn't break a bound, or one could clash with its own twin.
+// Rounding alone doesn't break a bound, or one could clash with a copy of itself.
 fn Bound.is_broken_by(self, change: Change) -> Bool {
   @slack + @rate.dot(change) < -1e-10 * (@slack.abs() + @rate.abs().dot(change.abs()))
 }

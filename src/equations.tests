@@ -40,7 +40,9 @@ test "a change keeps every bound, and none nearby that does is better" (seed: u3
   expect_best_change(seed)
 }
 
-test "a bound that once clashed with its twin, by rounding" { expect_best_change(2292715398) }
+test "a bound that once clashed with a copy of itself, by rounding" {
+  expect_best_change(2292715398)
+}
 
 test "an unknown that no spring pulls on moves only as far as a bound needs" {
   var equations = Equations.new()

@@ -1,10 +1,11 @@
 import random
 import vectors { vec2, vec3 }
 import ./camera { Camera, Vector }
+import ./guess { first_guess }
 import ./scenes {
   aimed, any_offset, any_point, any_ring, origin, pixel_of, sightings_of, stereo, views_of,
 }
-import ./spot { Sighting, first_guess }
+import ./spot { Sighting }
 
 type Count = Int where 2 <= it <= 8
 

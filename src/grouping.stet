@@ -70,8 +70,9 @@ fn next_start(
 // A set that's been taken, and what its search has left to look for a tie with.
 data Pick { fit: Fit, trials: Trials, is_unfinished: Bool }
 
-// No free set that has one of the seeds is better than the pick, unless it's a twin.
-data Candidate { pick: Pick, seeds: List<View> }
+// A pick that's waiting to be kept or dropped. No free set that has one of the seeds is better than
+// the pick, unless it's a twin.
+data Contender { pick: Pick, seeds: List<View> }
 
 // Goes down the picks, which have to be in order, and drops the twins. Any set that lost a view to
 // a dropped pick gets another chance, and may then take views from a later pick, which is dropped
@@ -84,9 +85,9 @@ fn replace_twins(
   max_trials: Int,
 ) -> Bool {
   var ran_out = picks.any(pick => pick.is_unfinished)
-  var best_last = picks.reversed().map(pick => Candidate { pick, seeds: pick.fit.views })
+  var best_last = picks.reversed().map(pick => Contender { pick, seeds: pick.fit.views })
   picks.clear()
-  while best_last.pop() is some(Candidate { pick, seeds }) {
+  while best_last.pop() is some(Contender { pick, seeds }) {
     if pick.fit.views.all(view => free.has(view)) and not spacing.is_twin(pick.fit) {
       free.remove(pick.fit.views)
       spacing.keep(pick.fit)
@@ -102,7 +103,7 @@ fn replace_twins(
 
     next = Pick { fit: best else continue, trials, is_unfinished }
     at = best_last.partition_point(each => each.pick.fit.rank() > next.fit.rank())
-    best_last.insert(at, Candidate { pick: next, seeds: rest })
+    best_last.insert(at, Contender { pick: next, seeds: rest })
   }
 
   // A search that fell short may have missed a set that a later one found.

@@ -4,9 +4,10 @@
 
 import ./consensus { fit_afresh, members }
 import ./fit { Fit }
+import ./guess { first_guess }
 import ./pool { Dot, Pool }
 import ./spacing { Spacing }
-import ./spot { Spot, View, first_guess }
+import ./spot { Spot, View }
 
 pub type OutOfTrials {}
 
@@ -147,13 +148,13 @@ fn Goal.explore(
   // Each pass covers the sets whose last dot from `open` is this one.
   for i, dot in open {
     if not @allows(kept.size + 1 + i, error) { continue }
-    candidates = open[..i].filter(other => other.may_agree_with(dot))
-    most = kept.size + 1 + count_cameras(candidates)
+    others = open[..i].filter(other => other.may_agree_with(dot))
+    most = kept.size + 1 + count_cameras(others)
     if not @allows(most, error) { continue }
     base = trials.fit(kept + [dot.view], limit) else continue
     if @is_met_by(base) { return base }
     if @spacing is some(spacing) and spacing.confines(base, most_error) { continue }
-    companions = @screen(base, candidates, most, limit, edit trials) else continue
+    companions = @screen(base, others, most, limit, edit trials) else continue
 
     // allow(deep-input): each level takes a trial, and a view from another camera.
     found = @explore(base.views, base.squared_error, companions, limit, edit trials)
@@ -163,20 +164,20 @@ fn Goal.explore(
   none
 }
 
-// Returns the candidates that could each join `base` in a set of up to `most` views that meets the
-// goal, or none if too few could.
+// Returns those of `others` that could each join `base` in a set of up to `most` views that meets
+// the goal, or none if too few could.
 fn Goal.screen(
   self,
   base: Fit,
-  candidates: [Dot],
+  others: [Dot],
   most: Int,
   limit: F64,
   edit trials: Trials,
 ) -> List<Dot>? {
-  claim if succeeds and result is some(found) { found.size <= candidates.size }
+  claim if succeeds and result is some(found) { found.size <= others.size }
 
   var companions = List<Dot>()
-  for i, dot in reverse candidates {
+  for i, dot in reverse others {
     if not @allows(base.views.size + companions.size + i + 1, base.squared_error) { return none }
 
     // A view that suits the spot as it is needs no fit.
