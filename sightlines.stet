@@ -10,7 +10,7 @@ import ./src/camera
 import ./src/consensus
 import ./src/depth { Beam, has_depth, keeps_depth_rules }
 import ./src/epipolar
-import ./src/fit { Fit }
+import ./src/fit { Fit, members }
 import ./src/grouping { Group, Grouping }
 import ./src/lens
 import ./src/position { position_with_depth, spot_for_position }

@@ -21,7 +21,7 @@ fn Input.frame_draft(self, fit: Fit, taken: Set<Int>) -> Draft {
   Draft {
     point: position_with_depth(fit, @options.max_error, @min_sine()),
     spot: fit.spot,
-    own: consensus.members(fit).difference(taken),
+    own: members(fit).difference(taken),
     min_views: max(fit.views.size, @options.min_views),
   }
 }

@@ -1,6 +1,6 @@
 import random
 import vectors { vec2, vec3 }
-import ./consensus { fit_afresh }
+import ./fit { fit_afresh }
 import ./rigs { Style, any_rig }
 import ./scenes { aimed, any_offset, any_point, origin, pixel_of, stereo, views_of }
 import ./spot { Sighting }

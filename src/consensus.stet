@@ -4,10 +4,10 @@
 // can miss views that are near the limit. `largest` then looks for any set that's as large or
 // larger.
 
-import ./fit { Fit, fit }
-import ./guess { first_guess }
+import ./fit { Fit, fit_afresh, members }
+import ./growth { grow }
 import ./sieve { Sieve }
-import ./spot { Spot, View }
+import ./spot { View }
 
 // Tries the place where each pair of rays meets, and keeps the one that the most views support.
 // Returns none if no two views agree. Each camera's views have to be next to each other.
@@ -34,41 +34,6 @@ pub fn from_pairs(views: [View], limit: F64) -> Fit? {
   }
 
   best
-}
-
-pub fn fit_afresh(take views: List<View>, limit: F64) -> Fit? {
-  start = first_guess(views)
-  fit(views, start, limit)
-}
-
-// Fits the views that support `start`, and does so again for as long as that brings in more.
-// Returns none unless there are more than `size_to_beat`.
-pub fn grow(views: [View], start: Spot, size_to_beat: Int, limit: F64) -> Fit? {
-  var best: Fit? = none
-  for _ in 0..views.size {
-    spot = best?.spot else start
-    support = supporters(views, spot, limit)
-    if support.size <= (best?.views.size else size_to_beat) { break }
-    best = fit(support, spot, limit) else break
-  }
-
-  best
-}
-
-// Returns each camera's closest view, if that's within the limit and the spot is far enough away.
-fn supporters(views: [View], spot: Spot, limit: F64) -> List<View> {
-  var support = List<View>()
-  for view in views {
-    error = view.error(spot)
-    if not (error <= limit and view.is_far_enough(spot)) { continue }
-    if support.last() is some(last) and last.sighting.camera == view.sighting.camera {
-      if error < last.error(spot) { support[support.size - 1] = view }
-    } else {
-      support.push(view)
-    }
-  }
-
-  support
 }
 
 // How the set of views that was kept compares with the other sets.
@@ -149,5 +114,3 @@ fn Search.offer(edit self, take found: Fit) {
   @is_tied = not is_larger and (@is_tied or members(found) != members(@best))
   if is_larger or found.squared_error < @best.squared_error { @best = found }
 }
-
-pub fn members(found: Fit) -> Set<Int> { Set.of(found.views.map(view => view.index)) }

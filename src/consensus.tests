@@ -1,5 +1,6 @@
 import random
 import vectors { vec2, vec3 }
+import ./guess { first_guess }
 import ./scenes { aimed, any_offset, any_point, any_ring, origin, sightings_of, views_of }
 import ./spot { Sighting }
 import ./subsets { every_agreeing_set }

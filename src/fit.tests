@@ -1,7 +1,6 @@
 import random
 import vectors { vec2, vec3 }
 import ./camera { Camera, Vector }
-import ./guess { first_guess }
 import ./scenes {
   aimed, any_offset, any_point, any_ring, origin, pixel_of, sightings_of, stereo, views_of,
 }

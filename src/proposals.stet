@@ -1,8 +1,8 @@
 // Suggests a frame's markers, largest first, from where pairs of rays meet. As for a single marker,
 // that takes no trials, and is usually right, but can miss views that are near the limit.
 
-import ./consensus { fit_afresh, grow }
-import ./fit { Fit }
+import ./fit { Fit, fit_afresh }
+import ./growth { grow }
 import ./pool { Pool }
 import ./spot { View }
 

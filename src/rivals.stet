@@ -2,8 +2,7 @@
 // it only tries the sets that share a view with its own, and stops at the first that will do. A
 // crowded frame has thousands of sets that are as large, so it also leaves a branch for its error.
 
-import ./consensus { fit_afresh, members }
-import ./fit { Fit }
+import ./fit { Fit, fit_afresh, members }
 import ./guess { first_guess }
 import ./pool { Dot, Pool }
 import ./spacing { Spacing }

@@ -53,10 +53,7 @@ pub fn Sieve.may_beat(edit self, spot: Spot, size_to_beat: Int) -> Bool {
   edit list = @shortlist else return true
   var misses = 0
   for i in 0..list.by_camera.size {
-    if list.by_camera[i].any(view => view.error(spot) <= @limit and view.is_far_enough(spot)) {
-      continue
-    }
-
+    if list.by_camera[i].any(view => view.supports(spot, @limit)) { continue }
     list.by_camera.swap(misses, i)
     misses += 1
     if list.by_camera.size - misses < size_to_beat { return false }

@@ -1,5 +1,5 @@
 import random
-import ./consensus { fit_afresh }
+import ./fit { fit_afresh }
 import ./scenes { any_point, any_ring, sightings_of, views_of }
 
 fn count_support(views: [View], spot: Spot) -> Int {

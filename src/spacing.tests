@@ -1,7 +1,7 @@
 import random
 import vectors { vec3 }
 import ./camera { Camera }
-import ./consensus { fit_afresh }
+import ./fit { fit_afresh }
 import ./rigs { Style, any_rig }
 import ./scenes { aimed, any_point, any_ring, origin, sightings_of, views_of }
 

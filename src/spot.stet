@@ -22,6 +22,11 @@ pub fn View.is_far_enough(self, spot: Spot) -> Bool {
   @min_distance == 0.0 or spot.is_beyond(@camera.position, @min_distance)
 }
 
+// Whether the spot is within the limit, and far enough away.
+pub inline fn View.supports(self, spot: Spot, limit: F64) -> Bool {
+  @error(spot) <= limit and @is_far_enough(spot)
+}
+
 // Returns how many pixels the sighting is from where the spot appears, or infinity if it doesn't.
 pub inline fn View.error(self, spot: Spot) -> F64 {
   pixel =

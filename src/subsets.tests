@@ -1,8 +1,7 @@
 // A slow model for the two searches, which fits every subset of the views. It takes the package's
 // fit on trust, unlike slow_search.tests, and shares nothing else with them.
 
-import ./consensus { fit_afresh }
-import ./fit { Fit }
+import ./fit { Fit, fit_afresh }
 import ./spot { View }
 
 // Returns every subset that agrees and has two or more cameras, none of them twice.
