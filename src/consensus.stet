@@ -5,7 +5,6 @@
 // larger.
 
 import ./fit { Fit, fit_afresh, members }
-import ./growth { grow }
 import ./sieve { Sieve }
 import ./spot { View }
 
@@ -13,20 +12,12 @@ import ./spot { View }
 // Returns none if no two views agree. Each camera's views have to be next to each other.
 pub fn from_pairs(views: [View], limit: F64) -> Fit? {
   var best: Fit? = none, is_in_best = List.filled(views.size, false), sieve = Sieve(views, limit)
-  for i, a in views {
-    sieve.start_seed()
+  for i, seed in views {
     for j in i + 1..views.size {
       // Two views of the best set would only lead back to it.
       if is_in_best[i] and is_in_best[j] { continue }
-      if a.sighting.camera == views[j].sighting.camera or sieve.rules_out(views[j]) { continue }
-      pair = fit_afresh([a, views[j]], limit) else continue
-      size = best?.views.size else 0
-      if not sieve.may_beat(pair.spot, size) { continue }
-      grown = grow(views, pair.spot, size, limit) else {
-        sieve.count_dead_end(a, size)
-        continue
-      }
-
+      if seed.sighting.camera == views[j].sighting.camera { continue }
+      grown = sieve.grow_pair(seed, views[j], best?.views.size else 0) else continue
       indexes = members(grown)
       is_in_best = views.map(view => indexes.has(view.index))
       best = grown

@@ -1,7 +1,8 @@
-// Tells which pairs with one view, the seed, can't lead to a set that beats the best. Growing a
-// pair goes through every view, so growing each pair that agrees would take the cube of the views.
-// This may pass a pair that leads nowhere, but never rules out one that would beat the best.
+// Grows pairs of views into sets, and skips the pairs that can't beat the best set. Growing a pair
+// goes through every view, so growing each pair that agrees would take the cube of the views.
 
+import ./fit { Fit, fit_afresh }
+import ./growth { grow }
 import ./pool { Pool }
 import ./spot { Spot, View }
 
@@ -13,6 +14,8 @@ pub type Sieve {
   views: [View],
   limit: F64,
   pool: Pool? = none,
+  // The index of the last pair's first view, the seed. The rest of the fields are about that seed.
+  seed: Int? = none,
   dead_ends: Size = 0,
   shortlist: Shortlist? = none,
 }
@@ -23,14 +26,26 @@ data Shortlist { by_camera: List<List<View>>, indexes: Set<Int> }
 // Each camera's views have to be next to each other.
 pub fn Sieve.new(views: [View], limit: F64) -> Sieve { Sieve { views, limit } }
 
-// Call this before each seed's pairs.
-pub fn Sieve.start_seed(edit self) {
+// Returns the set that a pair grows into, if that has more than `size_to_beat` views. The size may
+// never fall from one call to the next. It's fastest if each seed's pairs come together.
+pub inline fn Sieve.grow_pair(edit self, seed: View, other: View, size_to_beat: Size) -> Fit? {
+  if @seed != seed.index { @start_seed(seed) }
+  if @rules_out(other) { return none }
+  pair = try fit_afresh([seed, other], @limit)
+  if not @may_beat(pair.spot, size_to_beat) { return none }
+  grown = grow(@views, pair.spot, size_to_beat, @limit)
+  if grown is none { @count_dead_end(seed, size_to_beat) }
+  grown
+}
+
+fn Sieve.start_seed(edit self, seed: View) {
+  @seed = seed.index
   @dead_ends = 0
   @shortlist = none
 }
 
-// Notes that a pair didn't grow past `size_to_beat`, which may never fall.
-pub fn Sieve.count_dead_end(edit self, seed: View, size_to_beat: Size) {
+// Notes that a pair didn't grow past `size_to_beat`.
+fn Sieve.count_dead_end(edit self, seed: View, size_to_beat: Size) {
   if @dead_ends == most_dead_ends { return }
   @dead_ends += 1
   if @dead_ends < most_dead_ends { return }
@@ -43,13 +58,13 @@ pub fn Sieve.count_dead_end(edit self, seed: View, size_to_beat: Size) {
   }
 }
 
-pub fn Sieve.rules_out(self, view: View) -> Bool {
+fn Sieve.rules_out(self, view: View) -> Bool {
   @shortlist is some(list) and not list.indexes.has(view.index)
 }
 
 // Whether more than `size_to_beat` cameras may support a spot that the seed does. The cameras that
 // don't are moved to the front, since they'll most likely rule out the next spot too.
-pub fn Sieve.may_beat(edit self, spot: Spot, size_to_beat: Int) -> Bool {
+fn Sieve.may_beat(edit self, spot: Spot, size_to_beat: Int) -> Bool {
   edit list = @shortlist else return true
   var misses = 0
   for i in 0..list.by_camera.size {
