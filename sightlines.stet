@@ -16,6 +16,7 @@ import ./src/lens
 import ./src/position { position_with_depth, spot_for_position }
 import ./src/spacing { Spacing }
 import ./src/spot { Spot, View, toward }
+import ./src/trials
 import ./src/verdicts {
   Expected, Verdicts, has_distinct_cameras, is_in_order, is_true_reason, judge, lists_each_once,
 }
@@ -30,7 +31,7 @@ pub type Sighting = spot.Sighting
 pub type Used = verdicts.Used
 pub type Rejected = verdicts.Rejected
 pub type Reason = verdicts.Reason
-pub type Choice = consensus.Choice
+pub type Choice = trials.Choice
 pub type SearchLine = epipolar.SearchLine
 pub type Segment = epipolar.Segment
 

@@ -4,9 +4,10 @@
 // can miss views that are near the limit. `largest` then looks for any set that's as large or
 // larger.
 
-import ./fit { Fit, fit_afresh, members }
+import ./fit { Fit, members }
 import ./sieve { Sieve }
-import ./spot { View }
+import ./spot { View, count_cameras }
+import ./trials { Choice, Trials }
 
 // Tries the place where each pair of rays meets, and keeps the one that the most views support.
 // Returns none if no two views agree. Each camera's views have to be next to each other.
@@ -27,15 +28,6 @@ pub fn from_pairs(views: [View], limit: F64) -> Fit? {
   best
 }
 
-// How the set of views that was kept compares with the other sets.
-pub type Choice =
-  // No other set of as many views agrees.
-  | clear
-  // Another set of as many views agrees too, and has at least as much error.
-  | tied
-  // The search used up its trials, so there may be a set that's as large or larger.
-  | unfinished
-
 // Improves on `first` by branch and bound, fitting at most `max_trials` sets. It ignores sets of
 // fewer than `min_views`, which has to be at least 2. Of the largest, it keeps the least error.
 pub fn largest(
@@ -49,13 +41,12 @@ pub fn largest(
 
   // The likeliest sets come first, in case the trials run out.
   closest_first = views.sorted_by(view => view.error(first.spot))
-  var search = Search { best: first, limit, min_views, trials_left: max_trials }
-  search.explore([], closest_first) catch _ { return (search.best, :unfinished) }
-  (search.best, if search.is_tied { :tied } else { :clear })
+  var search = Search { best: first, limit, min_views, trials: Trials(max_trials) }
+  search.explore([], closest_first) catch _ {}
+  (search.best, search.trials.choice(search.is_tied))
 }
 
-type Search { best: Fit, is_tied: Bool = false, limit: F64, min_views: Int, trials_left: Int }
-type OutOfTrials {}
+type Search { best: Fit, is_tied: Bool = false, limit: F64, min_views: Int, trials: Trials }
 
 fn Search.size_needed(self) -> Int { max(@best.views.size, @min_views) }
 
@@ -65,9 +56,11 @@ fn Search.explore(edit self, kept: [View], open: [View]) {
   decreases open.size
 
   everything = kept + open
-  cameras = Set.of(everything.map(view => view.sighting.camera)).size
+  cameras = count_cameras(everything)
   if cameras < @size_needed() { return }
-  if cameras == everything.size and @trial(everything) is some(found) { return @offer(found) }
+  if cameras == everything.size and @trials.fit(everything, @limit) is some(found) {
+    return @offer(found)
+  }
 
   // Each pass covers the sets whose last view from `open` is this one.
   for i, view in open {
@@ -87,16 +80,10 @@ fn Search.screen(edit self, kept: [View], others: [View]) -> List<View>? {
   for i, view in reverse others {
     if kept.size + companions.size + i + 1 < @size_needed() { return none }
     is_new_camera = kept.all(other => other.sighting.camera != view.sighting.camera)
-    if is_new_camera and @trial(kept + [view]) is not none { companions.push(view) }
+    if is_new_camera and @trials.fit(kept + [view], @limit) is not none { companions.push(view) }
   }
 
   companions.reversed()
-}
-
-fn Search.trial(edit self, take views: List<View>) -> Fit? {
-  if @trials_left <= 0 { fail OutOfTrials {} }
-  @trials_left -= 1
-  fit_afresh(views, @limit)
 }
 
 // Takes a set that's at least as large as the best.

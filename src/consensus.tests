@@ -95,7 +95,7 @@ test "a tie isn't forgotten when the best set comes up again" {
     Fit { views: views[i..i + 2], spot: first_guess(views), squared_error: F64(i) }
   }) else panic("there are two")
 
-  var search = Search { best, limit: 2.0, min_views: 2, trials_left: 0 }
+  var search = Search { best, limit: 2.0, min_views: 2, trials: Trials(0) }
   search.offer(other)
   search.offer(best)
   expect search.is_tied

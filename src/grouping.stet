@@ -7,13 +7,13 @@
 //
 // Which sets are twins does depend on that order, so they're dealt with last.
 
-import ./consensus { Choice }
 import ./fit { Fit }
 import ./pool { Pool }
 import ./proposals { Proposals, ViewCount }
-import ./rivals { Trials, any_set, find_apart, has_rival, improve }
+import ./rivals { any_set, find_apart, has_rival, improve }
 import ./spacing { Spacing }
 import ./spot { View }
+import ./trials { Choice, Trials }
 
 pub data Group { fit: Fit, choice: Choice }
 
@@ -33,7 +33,7 @@ pub fn group(
   var free = copy pool, proposals = Proposals.of(views, min_views)
   var picks = List<Pick>(), may_have_more = false
   loop {
-    var trials = Trials { left: max_trials }, is_unfinished = false
+    var trials = Trials(max_trials), is_unfinished = false
     first = next_start(edit proposals, edit free, min_views, edit trials) catch _ {
       may_have_more = true
       break
@@ -95,7 +95,7 @@ fn replace_twins(
     }
 
     rest = seeds.filter(view => free.has(view))
-    var best: Fit? = none, trials = Trials { left: max_trials }, is_unfinished = false
+    var best: Fit? = none, trials = Trials(max_trials), is_unfinished = false
     find_apart(edit best, rest, min_views, spacing, free, edit trials) catch _ {
       is_unfinished = true
       ran_out = true

@@ -2,16 +2,12 @@
 // it only tries the sets that share a view with its own, and stops at the first that will do. A
 // crowded frame has thousands of sets that are as large, so it also leaves a branch for its error.
 
-import ./fit { Fit, fit_afresh, members }
+import ./fit { Fit, members }
 import ./guess { first_guess }
 import ./pool { Dot, Pool }
 import ./spacing { Spacing }
-import ./spot { Spot, View }
-
-pub type OutOfTrials {}
-
-// The trials that one marker has left. Fitting a set takes one.
-pub data Trials { left: Int }
+import ./spot { Spot, View, count_cameras }
+import ./trials { OutOfTrials, Trials }
 
 // Replaces `best` until no set that shares a view with it has more views, or as many and less
 // error.
@@ -129,13 +125,13 @@ fn Goal.explore(
 ) -> Fit? {
   decreases open.size
 
-  cameras = count_cameras(open)
+  cameras = count_cameras(views_in(open))
   if not @allows(kept.size + cameras, error) { return none }
   var most_error = F64.infinity()  // No set here has more than this.
   if cameras == open.size {
     // If these all agree and won't do, nor will fewer of them, unless all that's wrong is that
     // they're a twin. Fewer of them may fit best somewhere else.
-    everything = kept + open.map(dot => dot.view)
+    everything = kept + views_in(open)
     if @excepts(everything) { return none }
     if trials.fit(everything, limit) is some(found) {
       if not @allows(found.views.size, found.squared_error) { return none }
@@ -148,7 +144,7 @@ fn Goal.explore(
   for i, dot in open {
     if not @allows(kept.size + 1 + i, error) { continue }
     others = open[..i].filter(other => other.may_agree_with(dot))
-    most = kept.size + 1 + count_cameras(others)
+    most = kept.size + 1 + count_cameras(views_in(others))
     if not @allows(most, error) { continue }
     base = trials.fit(kept + [dot.view], limit) else continue
     if @is_met_by(base) { return base }
@@ -191,10 +187,4 @@ fn Goal.screen(
   companions.reversed()
 }
 
-fn count_cameras(dots: [Dot]) -> Size { Set.of(dots.map(dot => dot.view.sighting.camera)).size }
-
-fn Trials.fit(edit self, take views: List<View>, limit: F64) -> Fit? {
-  if @left <= 0 { fail OutOfTrials {} }
-  @left -= 1
-  fit_afresh(views, limit)
-}
+fn views_in(dots: [Dot]) -> List<View> { dots.map(dot => dot.view) }

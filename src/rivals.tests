@@ -1,5 +1,6 @@
 import random { Rng }
 import ./camera { Camera }
+import ./fit { fit_afresh }
 import ./scenes { any_point, any_ring, origin, sightings_of, views_of }
 import ./subsets { every_agreeing_set }
 
@@ -17,7 +18,7 @@ fn sharing_with(own: Fit, sets: [Fit]) -> List<Fit> {
 }
 
 test "from any set, the search ends at one that no set it shares a view with beats" (seed: u32) {
-  var rng = random.new(seed), trials = Trials { left: 1_000 }
+  var rng = random.new(seed), trials = Trials(1_000)
   cameras = any_ring(edit rng, 5)
   views = any_views(edit rng, cameras)
   (sets, pool) = (every_agreeing_set(views), Pool.of(views, 2.0))
@@ -32,7 +33,7 @@ test "from any set, the search ends at one that no set it shares a view with bea
 }
 
 test "a set of a size is found if there is one" (seed: u32) {
-  var rng = random.new(seed), trials = Trials { left: 1_000 }
+  var rng = random.new(seed), trials = Trials(1_000)
   (cameras, size) = (any_ring(edit rng, 5), rng.between(2, 5))
   views = any_views(edit rng, cameras)
   var pool = Pool.of(views, 2.0)
@@ -45,7 +46,7 @@ test "a set of a size is found if there is one" (seed: u32) {
 }
 
 test "the best set that has a seed and isn't a twin is found" (seed: u32) {
-  var rng = random.new(seed), trials = Trials { left: 10_000 }
+  var rng = random.new(seed), trials = Trials(10_000)
   (cameras, size) = (any_ring(edit rng, 5), rng.between(2, 3))
   views = any_views(edit rng, cameras)
   sets = every_agreeing_set(views)
@@ -66,7 +67,7 @@ test "the best set that has a seed and isn't a twin is found" (seed: u32) {
 }
 
 test "a search that needs a fit fails without a trial, and keeps its best" {
-  var rng = random.new(1), trials = Trials { left: 0 }
+  var rng = random.new(1), trials = Trials(0)
   cameras = any_ring(edit rng, 3)
   views = views_of(cameras, sightings_of(edit rng, cameras, origin, 0.0))
   var pool = Pool.of(views, 2.0), best = fit_afresh(views[..2], 2.0) else panic("they agree")
@@ -75,7 +76,7 @@ test "a search that needs a fit fails without a trial, and keeps its best" {
   expect any_set(edit pool, 3, edit trials) fails OutOfTrials {}
   expect best.views.size == 2
 
-  trials.left = 1
+  trials = Trials(1)
   improve(edit best, pool, edit trials)
   expect best.views.size == 3
   expect not has_rival(best, pool, edit trials)

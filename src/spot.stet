@@ -34,6 +34,13 @@ pub inline fn View.error(self, spot: Spot) -> F64 {
   (pixel - @sighting.pixel).length()
 }
 
+pub fn count_cameras(views: [View]) -> Size {
+  var cameras = views.map(view => view.sighting.camera)
+  cameras.sort()
+  cameras.dedup()
+  cameras.size
+}
+
 // A view's error, and its overshoot of the lens's rim, which are both in pixels.
 pub data Miss { error: F64, overshoot: F64 }
 
