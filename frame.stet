@@ -86,12 +86,12 @@ pub fn locate_frame(
   input = Input.of(cameras, sightings, options)
   Options { max_error, min_views, max_trials, min_spacing, .. } = options
   apart = Spacing(min_spacing, max_error, input.min_sine())
-  Grouping { groups, is_unfinished } =
+  Grouping { groups, ran_out } =
     grouping.group(input.sorted_views(), max_error, min_views, max_trials, apart)
 
   (placed, taken) = input.place_all(groups)
   leftovers = input.leftovers(placed, taken)
-  Frame { markers: placed.map(each => each.marker), leftovers, is_unfinished }
+  Frame { markers: placed.map(each => each.marker), leftovers, is_unfinished: ran_out }
 }
 
 data Placed { marker: Marker, target: Target }

@@ -13,12 +13,13 @@ import ./proposals { Proposals, ViewCount }
 import ./rivals { any_set, find_apart, has_rival, improve }
 import ./spacing { Spacing }
 import ./spot { View }
-import ./trials { Choice, Trials }
+import ./trials { Choice, OutOfTrials, Trials }
 
 pub data Group { fit: Fit, choice: Choice }
 
-// The groups share no view, and the best comes first.
-pub data Grouping { groups: List<Group>, is_unfinished: Bool }
+// The groups share no view, and the best comes first. `ran_out` says whether any search ran out of
+// trials, even one that led to no group.
+pub data Grouping { groups: List<Group>, ran_out: Bool }
 
 // Each camera's views have to be next to each other. `max_trials` is for each group, for each
 // search among a twin's views, and once more to make sure that none is left.
@@ -31,44 +32,38 @@ pub fn group(
 ) -> Grouping {
   pool = Pool.of(views, limit)
   var free = copy pool, proposals = Proposals.of(views, min_views)
-  var picks = List<Pick>(), may_have_more = false
+  var picks = List<Pick>(), searches = Searches { max_trials }
   loop {
-    var trials = Trials(max_trials), is_unfinished = false
-    first = next_start(edit proposals, edit free, min_views, edit trials) catch _ {
-      may_have_more = true
-      break
-    }
+    pick = searches.run((edit best, edit trials) => {
+      best = proposals.next(free) else any_set(edit free, min_views, edit trials)
+      if edit best is some(found) { improve(edit found, free, edit trials) }
+    }) else break
 
-    var best = first else break
-    improve(edit best, free, edit trials) catch _ { is_unfinished = true }
-    free.remove(best.views)
-    picks.push(Pick { fit: best, trials, is_unfinished })
+    free.remove(pick.fit.views)
+    picks.push(pick)
   }
 
   picks.sort_by(pick => pick.fit.rank())
   if spacing.least > 0.0 {
-    ran_out = replace_twins(edit picks, pool, spacing, min_views, max_trials)
-    may_have_more = may_have_more or ran_out
+    replace_twins(edit picks, pool, spacing, min_views, edit searches)
   }
 
   groups = with_choices(picks, pool)
-  Grouping {
-    is_unfinished: may_have_more or groups.any(each => each.choice is :unfinished),
-    groups,
-  }
+  Grouping { ran_out: searches.ran_out or groups.any(each => each.choice is :unfinished), groups }
 }
 
-fn next_start(
-  edit proposals: Proposals,
-  edit free: Pool,
-  min_views: Int,
-  edit trials: Trials,
-) -> Fit? {
-  proposals.next(free) else any_set(edit free, min_views, edit trials)
-}
+// A set that a search found, and the trials that it has left to look for a tie with.
+data Pick { fit: Fit, trials: Trials }
 
-// A set that's been taken, and what its search has left to look for a tie with.
-data Pick { fit: Fit, trials: Trials, is_unfinished: Bool }
+// Runs a frame's searches, and remembers whether any of them ran out.
+type Searches { max_trials: Int, ran_out: Bool = false }
+
+// Gives a search trials of its own, and picks the best set that it has when it ends or runs out.
+fn Searches.run(edit self, search: fn(edit Fit?, edit Trials) fails OutOfTrials) -> Pick? {
+  var best: Fit? = none, trials = Trials(@max_trials)
+  search(edit best, edit trials) catch _ { @ran_out = true }
+  Pick { fit: try best, trials }
+}
 
 // A pick that's waiting to be kept or dropped. No free set that has one of the seeds is better than
 // the pick, unless it's a twin.
@@ -76,15 +71,14 @@ data Contender { pick: Pick, seeds: List<View> }
 
 // Goes down the picks, which have to be in order, and drops the twins. Any set that lost a view to
 // a dropped pick gets another chance, and may then take views from a later pick, which is dropped
-// in turn. Returns whether any search ran out of trials.
+// in turn.
 fn replace_twins(
   edit picks: List<Pick>,
   take free: Pool,
   take spacing: Spacing,
   min_views: Int,
-  max_trials: Int,
-) -> Bool {
-  var ran_out = picks.any(pick => pick.is_unfinished)
+  edit searches: Searches,
+) {
   var best_last = picks.reversed().map(pick => Contender { pick, seeds: pick.fit.views })
   picks.clear()
   while best_last.pop() is some(Contender { pick, seeds }) {
@@ -95,20 +89,16 @@ fn replace_twins(
     }
 
     rest = seeds.filter(view => free.has(view))
-    var best: Fit? = none, trials = Trials(max_trials), is_unfinished = false
-    find_apart(edit best, rest, min_views, spacing, free, edit trials) catch _ {
-      is_unfinished = true
-      ran_out = true
-    }
+    next = searches.run((edit best, edit trials) => {
+      find_apart(edit best, rest, min_views, spacing, free, edit trials)
+    }) else continue
 
-    next = Pick { fit: best else continue, trials, is_unfinished }
     at = best_last.partition_point(each => each.pick.fit.rank() > next.fit.rank())
     best_last.insert(at, Contender { pick: next, seeds: rest })
   }
 
   // A search that fell short may have missed a set that a later one found.
   picks.sort_by(pick => pick.fit.rank())
-  ran_out
 }
 
 // A rival may use any view but those of larger groups. The picks have to be in order.
@@ -126,8 +116,7 @@ fn with_choices(picks: [Pick], take pool: Pool) -> List<Group> {
 }
 
 fn Pick.choice(self, pool: Pool) -> Choice {
-  if @is_unfinished { return :unfinished }
   var trials = @trials
-  is_tied = has_rival(@fit, pool, edit trials) catch _ { return :unfinished }
-  if is_tied { :tied } else { :clear }
+  is_tied = not trials.ran_out and (has_rival(@fit, pool, edit trials) catch _ { false })
+  trials.choice(is_tied)
 }

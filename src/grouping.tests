@@ -22,7 +22,7 @@ test "groups are listed by their views, and then by their error" {
   expect sizes(found) == [5, 5, 3]
   expect found.groups.map(each => each.fit.squared_error < 1e-9) == [true, false, true]
   expect found.groups.all(each => each.choice == :clear)
-  expect not found.is_unfinished
+  expect not found.ran_out
 }
 
 test "a marker that uses up its trials leaves the others theirs" {
@@ -36,13 +36,13 @@ test "a marker that uses up its trials leaves the others theirs" {
 
   found = grouped(cameras, sightings, 2, 5)
   expect sizes(found) == [8, 8, 8, 8, 8]
-  expect found.is_unfinished
+  expect found.ran_out
   for each in found.groups {
     point = each.fit.spot.position() else panic("it's near")
     expect (each.choice == :clear) == (point.z.abs() > 0.5)
   }
 
-  expect not grouped(cameras, sightings, 2, 20_000).is_unfinished
+  expect not grouped(cameras, sightings, 2, 20_000).ran_out
 }
 
 // Three views that all agree at the origin, but only just.
@@ -60,8 +60,8 @@ test "a marker that no pair leads to is found, or else the frame is unfinished" 
     expect sizes(grouped(cameras, sightings, 3, 1)) == [3]
 
     hasty = grouped(cameras, sightings, 3, 0)
-    expect hasty.is_unfinished == hasty.groups.is_empty()
-    if hasty.is_unfinished { missed += 1 }
+    expect hasty.ran_out == hasty.groups.is_empty()
+    if hasty.ran_out { missed += 1 }
   }
 
   expect missed > 0
