@@ -43,7 +43,7 @@ fn Input.as_position(self, draft: Draft) -> Answer? {
 
   point = try draft.point
   Verdicts { used, rejected } = try @measure(draft, :point(point))
-  if not @gives_depth(used) { return none }
+  if not has_depth(used, @min_sine(), entry => @beam(entry.sighting)) { return none }
   Answer { estimate: :position(point), target: :point(point), used, rejected }
 }
 
@@ -117,16 +117,6 @@ fn Input.expected(self, index: Int, target: Target) -> Expected {
   }
 
   if is_far_enough and pixel is some(at) { :at(at) } else { :nowhere(:out_of_view) }
-}
-
-fn Input.gives_depth(self, used: [Used]) -> Bool {
-  proved require every entry in used { 0 <= entry.sighting < @sightings.size }
-  proved require every entry in used { @directions[entry.sighting] is not none }
-
-  claim if result { has_pair_with_depth(@cameras, @sightings, used, @options) }
-
-  views = used.map(entry => @view(entry.sighting) else panic("a sighting with no ray isn't used"))
-  has_depth(views, @options.max_error, @min_sine())
 }
 
 fn Input.ray_to(self, spot: Spot, used: [Used]) -> Ray? {

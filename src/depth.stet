@@ -2,7 +2,6 @@
 
 import vectors { vec2 }
 import ./camera { Camera, Vector, baseline, way_between }
-import ./spot { View }
 
 // A blur is made wider by at least this fraction, for the ways of turning that aren't walked.
 const allowance = 0.01
@@ -58,33 +57,30 @@ fn pixels_per_radian(camera: Camera, direction: Vector) -> F64? {
   ((xx + yy) / 2.0 - vec2(xy, (xx - yy) / 2.0).length()).sqrt()
 }
 
-// Whether any two of the views give a depth. `min_sine` is as for `fix_depth`.
-pub fn has_depth(views: [View], limit: F64, min_sine: F64) -> Bool {
+// Whether the beams of any two items give a depth. `min_sine` is as for `fix_depth`. A beam takes a
+// while to work out, and the first two are usually enough, so each is only made when it's needed.
+pub fn has_depth<T>(items: [T], min_sine: F64, beam_of: pure fn(T) -> Beam?) -> Bool {
   claim if result {
-    any a in views {
-      any b in views {
-        keeps_depth_rules(beam_along(a, limit), beam_along(b, limit), min_sine)
+    any a in items {
+      any b in items {
+        beam_of(a) is some(first)
+          and beam_of(b) is some(second)
+          and keeps_depth_rules(first, second, min_sine)
       }
     }
   }
 
-  // A beam takes a while to work out, and the first two are usually enough.
   var beams = List<Beam>()
-  for at, view in views {
+  for at, item in items {
     invariant beams.size == at
-    invariant every i, beam in beams { identical(beam, beam_along(views[i], limit)) }
+    invariant every i, beam in beams { identical(beam_of(items[i]), some(beam)) }
 
-    beam = Beam.of(view.camera, view.direction, limit)
+    beam = beam_of(item) else panic("only sightings that have rays are asked for a depth")
     if beams.any(earlier => fix_depth(earlier, beam, min_sine)) { return true }
     beams.push(beam)
   }
 
   false
-}
-
-pub spec fn beam_along(view: View, limit: F64) -> Beam {
-  View { camera, direction, .. } = view
-  Beam { origin: camera.position, direction, blur: blur_of(camera, direction, limit) }
 }
 
 // Two rays and the line between their cameras make a triangle, which gives a depth only if none of

@@ -29,21 +29,24 @@ fn Input.of(cameras: [Camera], sightings: [Sighting], options: Options) -> Input
 
 fn Input.min_sine(self) -> F64 { @options.min_angle_degrees.to_radians().sin() }
 
-// Returns none if the sighting has no ray.
-fn Input.view(self, index: Int) -> View? {
-  proved require 0 <= index < @sightings.size
+// Returns none unless there's such a sighting, and it has a ray.
+fn Input.beam(self, index: Int) -> Beam? {
+  claim identical(result, beam_of(@cameras, @sightings, index, @options.max_error))
 
-  sighting = @sightings[index]
-  direction = try @directions[index]
-  camera = @cameras[sighting.camera]
-  View { index, sighting, camera, direction, min_distance: @options.min_distance }
+  camera = @cameras[(try @sightings.get(index)).camera]
+  Beam.of(camera, try @directions[index], @options.max_error)
 }
 
 // The search needs each camera's views together. Sorting them fully also keeps the answer from
 // depending on the caller's order.
 fn Input.sorted_views(self) -> List<View> {
   var views = List<View>()
-  for index in 0..@sightings.size { views.push(@view(index) else continue) }
+  for index, sighting in @sightings {
+    direction = @directions[index] else continue
+    camera = @cameras[sighting.camera]
+    views.push(View { index, sighting, camera, direction, min_distance: @options.min_distance })
+  }
+
   views.sort_by(view => (view.sighting.camera, view.sighting.pixel.x, view.sighting.pixel.y))
   views
 }

@@ -1,7 +1,7 @@
 // Gives a fit a position in the world's coordinates that its views still agree on.
 
 import ./camera { Vector }
-import ./depth { has_depth }
+import ./depth { Beam, has_depth }
 import ./fit { Fit, fit }
 import ./least_distance { with_distance }
 import ./spot { Spot, View }
@@ -10,11 +10,9 @@ import ./step { distance_margin }
 // Returns none if the fit only gives a direction. `min_sine` is as for `fix_depth`.
 pub fn position_with_depth(found: Fit, limit: F64, min_sine: F64) -> Vector? {
   spot = spot_for_position(found, limit)
-  if not (bears_rounding(found.views, spot, limit) and has_depth(found.views, limit, min_sine)) {
-    return none
-  }
-
-  spot.position()
+  if not bears_rounding(found.views, spot, limit) { return none }
+  is_fixed = has_depth(found.views, min_sine, view => Beam.of(view.camera, view.direction, limit))
+  if is_fixed { spot.position() } else { none }
 }
 
 // A position is rounded to the world's coordinates, which are coarse far from their origin, and
