@@ -41,6 +41,7 @@ fn Input.beam(self, index: Int) -> Beam? {
 // depending on the caller's order.
 fn Input.sorted_views(self) -> List<View> {
   var views = List<View>()
+  views.reserve(@sightings.size)
   for index, sighting in @sightings {
     direction = @directions[index] else continue
     camera = @cameras[sighting.camera]

@@ -97,6 +97,7 @@ pub fn judge(sightings: [Sighting], expected: [Expected], limit: F64) -> Verdict
 
   closest = closest_by_camera(sightings, expected)
   var used = List<Used>(), rejected = List<Rejected>()
+  rejected.reserve(sightings.size - closest.size)  // A frame rejects nearly all, for each marker.
   for i, sighting in sightings {
     // Each pass lists this sighting, and no earlier pass has.
     invariant lists_each_once(used, rejected, i)
