@@ -1,5 +1,5 @@
-// Turns a fit into the answer that the caller gets. `locate` and `locate_frame` differ only in the
-// draft that they make of a fit. Each draft is then measured against the caller's own sightings,
+// Turns a fit into the answer that the caller gets. `locate` and `locate_frame` each make their own
+// draft of a fit, and the rest is shared. A draft is measured against the caller's own sightings,
 // and nothing is taken on trust from the search.
 
 part of sightlines

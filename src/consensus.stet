@@ -42,7 +42,7 @@ pub fn largest(
   // The likeliest sets come first, in case the trials run out.
   closest_first = views.sorted_by(view => view.error(first.spot))
   var search = Search { best: first, limit, min_views, trials: Trials(max_trials) }
-  search.explore([], closest_first) catch _ {}
+  search.explore([], closest_first) catch _ {}  // The trials remember that they ran out.
   (search.best, search.trials.choice(search.is_tied))
 }
 

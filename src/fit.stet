@@ -20,7 +20,8 @@ pub fn members(found: Fit) -> Set<Int> { Set.of(found.views.map(view => view.ind
 // which means that the views disagree.
 pub fn fit(take views: List<View>, start: Spot, limit: F64) -> Fit? {
   // Most fits end far enough away by themselves, and steps are faster if they needn't see to that.
-  spot = try keep_away(views, try settle(views, start, limit, keeps_away: false), limit)
+  at_any_distance = try settle(views, start, limit, keeps_away: false)
+  spot = try keep_away(views, at_any_distance, limit)
   Fit { squared_error: squared_error(views, spot), views, spot }
 }
 
