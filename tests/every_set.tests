@@ -52,7 +52,7 @@ fn expect_best_set(found: Location, rig: [Calibration], sightings: [Sighting], o
     return
   }
 
-  // Sets that only agree within 0.002% of the limit may go either way, as NOTES.md says.
+  // Sets that only agree within 0.002% of the limit may go either way, as README.md says.
   sure = largest_sets(rig, sightings, max_error * (1.0 - 2e-5), min_distance, min_views)
   if sure.map(set => set.members) != possible.map(set => set.members) { return }
 
